@@ -37,7 +37,7 @@ pub fn Body.bounce_off(edit self, obstacles: [Rect]) -> F64 {
 }
 
 // If she overlaps the spot, this moves her off it, and returns the direction that she went in.
-pub fn Body.step_clear_of(edit self, spot: Vector) -> Vector? {
+fn Body.step_clear_of(edit self, spot: Vector) -> Vector? {
   if spot.distance_to(@position) >= body_radius { return none }
   away = (@position - spot).with_length(1.0)
   @position = spot + away * body_radius
