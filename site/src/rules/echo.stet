@@ -1,0 +1,77 @@
+// What reaches the phone from each radio.
+import ./door { Door }
+import ./geometry { Vector }
+import ./house { House, Radio }
+import ./paths { Path, Spread, loses_least }
+import ./soundscape { Soundscape, phone_at }
+import ./switches { Switches }
+
+// `corners` is the path on the floor plan, from the radio to the phone. `gain` is how loud her
+// voice comes back along it, where 1 is as loud as it left.
+pub data Echo { path: Path, corners: List<Vector>, gain: F64 }
+
+// There's an item for each radio. One that's off has no echo, and one that's on is heard by the
+// path that loses least, through these doors, to this spot.
+pub spec fn are_heard(
+  echoes: [Echo?],
+  house: House,
+  doors: [Door?],
+  switches: Switches,
+  spot: Vector,
+) -> Bool {
+  echoes.size == house.radios.size and every index in 0..echoes.size {
+    is_heard(echoes[index], house, doors, switches, spot, index)
+  }
+}
+
+spec fn is_heard(
+  echo: Echo?,
+  house: House,
+  doors: [Door?],
+  switches: Switches,
+  spot: Vector,
+  index: Int,
+) -> Bool {
+  radio = house.radios.get(index) else return false
+  if switches.off_at.get(index) is some(some(_)) { return echo is none }
+  loses_least(echo?.path, Soundscape(house, doors, radio.position), phone_at(house, spot))
+}
+
+pub fn listen(house: House, doors: [Door?], switches: Switches, spot: Vector) -> List<Echo?> {
+  claim are_heard(result, house, doors, switches, spot)
+
+  var echoes = List<Echo?>()
+  for index, radio in house.radios {
+    invariant echoes.size == index
+    invariant every done in 0..index { is_heard(echoes[done], house, doors, switches, spot, done) }
+
+    if switches.is_on(index) {
+      echoes.push(echo_at(house, radio, Spread(Soundscape(house, doors, radio.position)), spot))
+    } else {
+      echoes.push(none)
+    }
+  }
+
+  echoes
+}
+
+// `spread` is the sound of `radio`.
+pub fn echo_at(house: House, radio: Radio, spread: Spread, spot: Vector) -> Echo? {
+  claim loses_least(result?.path, spread.scape, phone_at(house, spot))
+
+  path = try spread.path_to(phone_at(house, spot))
+  var corners: List<Vector> = [radio.position]
+  for stop in path.route { corners.push(spread.scape.stops[stop].position) }
+  corners.push(spot)
+  gain = gain_of(radio.model.power - F64(path.loss) / 100.0)
+  Echo { path, corners, gain }
+}
+
+pub fn gain_of(decibels: F64) -> F64 { (10.0).pow(decibels / 20.0) }
+
+// How far the sound has come, in centimeters.
+pub fn Echo.distance(self) -> F64 {
+  var total = 0.0
+  for i in 1..@corners.size { total += @corners[i - 1].distance_to(@corners[i]) }
+  total
+}
