@@ -1,0 +1,31 @@
+// Whatever reaches the phone goes out on the air and comes round again. If it comes back louder
+// than it left, it swells into a howl.
+import ./ticks { tick_seconds, ticks_a_second }
+
+const round_trip_seconds = 0.4
+
+// An echo is measured in multiples of her own voice. The line can't carry more than the loudest.
+const howling_echo = 20.0
+const loudest_echo = 23.0
+
+// The host puts up with this much howling in the whole call.
+const patience_ticks = 3 * ticks_a_second
+
+pub type Feedback { echo: F64, pub readonly howled_ticks: Int }
+
+pub fn Feedback.new() -> Feedback { Feedback { echo: 0.0, howled_ticks: 0 } }
+
+// Moves on by a tick, in which `gain` of what goes out comes back.
+pub fn Feedback.go_round(edit self, gain: F64) {
+  returning = gain * (1.0 + @echo)
+  @echo = min(@echo + (returning - @echo) * tick_seconds / round_trip_seconds, loudest_echo)
+  if @is_howling() { @howled_ticks += 1 }
+}
+
+pub fn Feedback.is_howling(self) -> Bool { @echo >= howling_echo }
+
+// How loud the echo seems, from 0 for none to 1 for a howl.
+pub fn Feedback.swell(self) -> F64 { min(@echo.log1p() / howling_echo.log1p(), 1.0) }
+
+pub fn Feedback.patience_left(self) -> Int { max(patience_ticks - @howled_ticks, 0) }
+pub fn Feedback.patience_share(self) -> F64 { F64(@patience_left()) / F64(patience_ticks) }
