@@ -1,0 +1,116 @@
+// One call to the show, a tick at a time.
+import ./door { Door }
+import ./echo { Echo, are_heard, gain_of, listen }
+import ./feedback { Feedback }
+import ./geometry { Vector }
+import ./house { House }
+import ./socks { Body, Footing, body_radius }
+import ./switches { Switches, stay_off }
+import ./ticks { seconds_in, ticks_a_second }
+
+pub const ticks_until_news = 90 * ticks_a_second
+
+// The engineer keeps turning her up, so nowhere is safe for ever.
+const decibels_added_a_second = 0.08
+
+const switch_reach = body_radius + 30.0
+
+pub type Outcome = cleared | cut_off | out_of_time
+pub data Ending { outcome: Outcome, tick: Int }
+
+pub type Call {
+  pub readonly tick: Int,
+  pub readonly body: Body,
+  pub readonly doors: List<Door?>,
+  pub readonly switches: Switches,
+  pub readonly echoes: List<Echo?>,
+  pub readonly feedback: Feedback,
+  pub readonly ending: Ending? = none,
+  // These are the speeds at which she hit something during the last tick.
+  pub readonly wall_bump: F64 = 0.0,
+  pub readonly door_bump: F64 = 0.0,
+}
+  // She never wins while a radio is playing.
+  claim if @ending is some(Ending { outcome: :cleared, .. }) {
+    every tick in @switches.off_at { tick is not none }
+  }
+
+pub fn Call.new(house: House) -> Call {
+  claim are_heard(result.echoes, house, result.doors, result.switches, result.body.position)
+
+  doors = house.doorways.map(Door.hung_in)
+  switches = Switches(house.radios.size)
+  echoes = listen(house, doors, switches, house.start)
+  Call {
+    tick: 0,
+    body: Body { position: house.start },
+    doors,
+    switches,
+    echoes,
+    feedback: Feedback(),
+  }
+}
+
+// Once the call has an ending, she coasts to a stop while the last words are said.
+pub fn Call.step(edit self, house: House, steering: Vector) {
+  // The echo follows the doors, the switches and the phone as they stand after this tick.
+  claim are_heard(@echoes, house, @doors, @switches, @body.position)
+  claim stay_off(old @switches, @switches)
+  claim if old @ending is some(ending) { @ending == ending and @switches == old @switches }
+
+  is_live = @ending is none
+  @tick += 1
+  @move(house, if is_live { steering } else { Vector {} })
+  if is_live { @press_switches(house) }
+  @echoes = listen(house, @doors, @switches, @body.position)
+  @feedback.go_round(@loop_gain())
+  if is_live and @outcome() is some(outcome) { @ending = Ending { outcome, tick: @tick } }
+}
+
+// Walls come last, so that a door can't push her into one.
+fn Call.move(edit self, house: House, steering: Vector) {
+  is_on_rug = house.rugs.any(rug => rug.has(@body.position))
+  @body.slide(steering, if is_on_rug { Footing.rug } else { Footing.polish })
+  @door_bump = 0.0
+  for index, way in house.doorways {
+    if edit @doors[index] is some(door) {
+      door.swing()
+      @door_bump = max(@door_bump, door.meet(way, edit @body))
+    }
+  }
+
+  @wall_bump = @body.bounce_off(house.obstacles())
+}
+
+fn Call.press_switches(edit self, house: House) {
+  for index, radio in house.radios {
+    invariant stay_off(old @switches, @switches)
+
+    if radio.switch.distance_to(@body.position) <= switch_reach { @switches.turn_off(index, @tick) }
+  }
+}
+
+fn Call.outcome(self) -> Outcome? {
+  if @switches.are_all_off() { return :cleared }
+  if @feedback.patience_left() == 0 { return :cut_off }
+  if @tick >= ticks_until_news { return :out_of_time }
+  none
+}
+
+pub fn Call.is_connected(self) -> Bool { @ending?.outcome is none | some(:cleared) }
+
+// The clock stops at the ending.
+pub fn Call.ticks_taken(self) -> Int { @ending?.tick else @tick }
+
+// How much of what goes out on the air comes back through this radio.
+pub fn Call.gain_from(self, radio: Int) -> F64 {
+  echo = @echoes[radio] else return 0.0
+  if not @is_connected() { return 0.0 }
+  echo.gain * gain_of(decibels_added_a_second * seconds_in(@tick))
+}
+
+pub fn Call.loop_gain(self) -> F64 {
+  var total = 0.0
+  for radio in 0..@echoes.size { total += @gain_from(radio) }
+  total
+}
