@@ -1,0 +1,59 @@
+import ../rules/call { Call }
+import ../rules/geometry { Vector, point }
+import ../rules/house { House, radio }
+import ../rules/socks { body_radius }
+import ./robot
+
+test "every house can be cleared for three stars" {
+  set_time_limit(120s)
+  caller = callers[each(0..callers.size)]
+  last = robot.play(caller.house).last() else panic("a call has a first tick")
+  expect caller.stars_for(last) == [:all_off, :no_howl, :in_time]
+}
+
+test "every call starts with every radio in earshot, and ten safe seconds" {
+  set_time_limit(120s)
+  house = callers[each(0..callers.size)].house
+  var call = Call(house)
+  expect call.echoes.all(echo => echo is not none) and call.loop_gain() > 0.3
+  for _ in 0..600 { call.step(house, Vector {}) }
+  expect call.feedback.howled_ticks == 0 and call.body.position == house.start
+}
+
+test "no door swings through the furniture" {
+  house = callers[each(0..callers.size)].house
+  for way in house.doorways.filter(it => it.door is not none) {
+    for degrees in -105..=105 by 5 {
+      tip = way.hinge + (way.latch - way.hinge).turned(F64(degrees).to_radians())
+      expect house.furniture.all(item => item.area.length_crossed(way.hinge, tip) == 0.0)
+    }
+  }
+}
+
+test "however she's steered, she stays indoors and out of the furniture" (
+  line: u8,
+  shoves: [(i8, i8); 8],
+) {
+  set_time_limit(120s)
+  house = house_without_sound(Int(line) % callers.size)
+  obstacles = house.obstacles()
+  var call = Call(house)
+  for (x, y) in shoves {
+    for _ in 0..60 {
+      call.step(house, point(F64(x), F64(y)))
+      expect house.room_at(call.body.position) is not none
+      expect obstacles.all(it => it.distance_to(call.body.position) > body_radius / 2.0)
+    }
+  }
+}
+
+// Its only radio is in the garden, so the call neither howls nor is won.
+fn house_without_sound(line: Int) -> House {
+  House { ..callers[line].house, radios: [radio("Garden", :transistor, Vector {}, Vector {})] }
+}
+
+test "every script is ASCII" {
+  script = callers[each(0..callers.size)].script
+  lines = script.ramble + [script.greeting, script.question, script.answer]
+  expect lines.all(line => line.size == line.char_count())
+}

@@ -1,0 +1,30 @@
+// Someone who rings the show, and how well her call went.
+import ./call { Call }
+import ./house { House }
+import ./script { Script, Speech }
+import ./ticks { ticks_a_second }
+
+pub data Caller {
+  key name: Text,
+  // What the producer has written on her card.
+  note: Text,
+  tip: Text,
+  // The pitch of her voice, in hertz.
+  pitch: F64,
+  par_seconds: Int,
+  house: House,
+  script: Script,
+}
+
+pub fn Caller.speech_in(self, call: Call) -> Speech? { @script.speech_at(call.tick, call.ending) }
+
+pub type Star = all_off | no_howl | in_time
+
+pub fn Caller.stars_for(self, call: Call) -> List<Star> {
+  if call.ending?.outcome != :cleared { return [] }
+  Star.all.filter(star => match star {
+    :all_off => true
+    :no_howl => call.feedback.howled_ticks == 0
+    :in_time => call.ticks_taken() <= @par_seconds * ticks_a_second
+  })
+}
