@@ -1,0 +1,39 @@
+// The house and all that's in it. What stays still has layers of its own, so it's only painted
+// once.
+import ../rules/call { Call }
+import ../rules/caller { Caller }
+import ../rules/house { plot_height, plot_width }
+import ./figure { Figure }
+import ./fixtures { RadioSet, SwingDoor }
+import ./floors { Floors }
+import ./furniture { Furnishings }
+
+pub view Stage(caller: Caller, call: Call, outfit: Int) {
+  house = caller.house
+
+  <div class="plan">
+    <svg viewBox="0 0 {plot_width} {plot_height}" aria-hidden="true"><Floors house={house}/></svg>
+    <svg viewBox="0 0 {plot_width} {plot_height}" aria-hidden="true">
+      <Furnishings house={house}/>
+    </svg>
+    <svg viewBox="0 0 {plot_width} {plot_height}" role="img" aria-label="{caller.name}'s house">
+      for index, way in house.doorways key index {
+        if call.doors[index] is some(door) { <SwingDoor way={way} door={door}/> }
+      }
+      for index, radio in house.radios key index {
+        <RadioSet radio={radio} is_on={call.switches.is_on(index)}/>
+      }
+      <Figure
+        body={call.body}
+        outfit={outfit}
+        is_talking={is_talking(caller, call)}
+        alarm={call.feedback.swell()}
+      />
+    </svg>
+  </div>
+}
+
+fn is_talking(caller: Caller, call: Call) -> Bool {
+  speech = caller.speech_in(call) else return false
+  speech.line.speaker == :caller and speech.letter() is some('a' | 'e' | 'i' | 'o' | 'u')
+}
