@@ -7,10 +7,28 @@
   --night: #14222a;
   --panel: #1d303a;
   --cream: #f8eed8;
+  --faint: #a3b6bd;
   --amber: #f2b441;
   --hot: #e8432e;
   --go: #4fdc8c;
   --font-heading: Georgia, "Liberation Serif", serif;
 }
 
-body { background: var(--night); color: var(--cream); }
+body, .studio { background: var(--night); color: var(--cream); }
+
+/* The house is as wide as it can be while the desk under it stays in the window. */
+.studio {
+  display: grid;
+  grid-template-columns: minmax(0, max(30rem, (100dvh - 12.5rem) * 1500 / 950));
+  gap: 0 0.5rem;
+  place-content: center;
+  min-height: 100dvh;
+  padding: 0.5rem 1rem;
+  outline: none;
+}
+
+.masthead { grid-column: 1 / -1; display: flex; flex-wrap: wrap; align-items: center; gap: 0.5rem 1.5rem; padding-left: 1.6rem; }
+.masthead h1 { margin-right: auto; font-size: 1.9rem; font-style: italic; text-shadow: 0.12em 0 #e8432e99, 0.24em 0 #e8432e40; }
+.scene { position: relative; }
+.desk { display: flex; flex-wrap: wrap; align-items: center; gap: 0.25rem 1rem; min-height: 7rem; padding-inline: 2.8%; }
+.desk > :first-child { flex: 1; }

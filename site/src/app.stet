@@ -1,10 +1,37 @@
-import ./callers/lineup { callers }
-import ./rules/call { Call }
+import icons { Icon }
+import ./controls
+import ./game
+import ./views/cards { PauseCard, ResultCard }
+import ./views/desk { Caption, Introduction }
 import ./views/stage { Stage }
 
 view Page() {
-  <main class="dark">
-    <h1>"Turn Your Radio Down"</h1>
-    <Stage caller={callers[0]} call={Call(callers[0].house)} outfit={0}/>
-  </main>
+  <div
+    class="studio dark"
+    on.keydown={if game.phase is :on_air | :ended { controls.hold_key(event) }}
+    on.keyup={controls.release_key(event)}
+  >
+    <header class="masthead">
+      <h1>"Turn Your Radio Down"</h1>
+    </header>
+    <main>
+      <div class="scene">
+        <Stage caller={game.caller} call={game.call} outfit={game.line}/>
+        if game.phase == :paused { <PauseCard/> }
+        if game.phase == :ended and game.call.ending is some(ending) {
+          <ResultCard outcome={ending.outcome}/>
+        }
+      </div>
+      <div class="desk">
+        if game.phase == :waiting {
+          <Introduction caller={game.caller}/>
+        } else {
+          <Caption caller={game.caller} call={game.call}/>
+        }
+        if game.phase == :on_air {
+          <button on.click={game.pause()}><Icon name={icons.pause}/>"Hold"</button>
+        }
+      </div>
+    </main>
+  </div>
 }

@@ -1,8 +1,51 @@
-import test_tabs { css, open_tab }
+import test_tabs { becomes_true, css, open_tab, wait }
+import ./playing { her_position, lead_through, on_air, plan, winning_route }
 
 with test_tabs
 
 test "the first screen shows Doris at home, with every radio playing" {
   tab = open_tab("/")
   expect tab.count(css(".radio.playing")) == 3 and tab.count(css(".door")) == 3
+  expect tab.is_visible("Doris is on the line, and so are her 3 radios.")
+}
+
+test "the captions give the host's greeting, and then her reply" {
+  tab = on_air()
+  wait(3300ms)
+  expect tab.texts(css(".caption p")) == ["Doris, you're on the air. Turn your radio down!"]
+  wait(2400ms)
+  expect tab.texts(css(".caption p")) == ["Hello? Am I on? Oh, is that me?"]
+}
+
+test "nothing moves while she's on hold" {
+  tab = on_air()
+  tab.key_down("up")
+  wait(500ms)
+  tab.click("Hold")
+  held_at = her_position(tab)
+  wait(2s)
+  expect her_position(tab) == held_at
+  tab.click("Back on the air")
+  wait(500ms)
+  expect her_position(tab).y < held_at.y
+}
+
+test "a quick tour of the switches earns three stars, and trying again turns the radios back on" {
+  tab = on_air()
+  lead_through(tab, winning_route)
+  expect tab.is_visible("Peace at last") and tab.count(css(".radio.playing")) == 0
+  expect tab.count(css(".earned")) == 3
+  tab.click("Try again")
+  expect tab.count(css(".radio.playing")) == 3 and not tab.is_visible("Peace at last")
+}
+
+test "loitering by a radio makes the host hang up" {
+  tab = on_air()
+  lead_through(tab, [(420.0, 480.0), (420.0, 130.0)])
+
+  // She has to be held there, or she slides away to safety.
+  tab.point_at(plan, 370.0, 100.0)
+  tab.pointer_down()
+  expect becomes_true(30s, () => tab.is_visible("The host hung up"))
+  expect tab.has_text(css(".notice p"), "0 of 3 radios off") and tab.count(css(".earned")) == 0
 }

@@ -6,7 +6,6 @@ import ../rules/script { Script }
 
 pub const doris = Caller {
   name: "Doris",
-  note: "First-time caller, with a question about tomatoes. Has just waxed the floors.",
   tip: "Slide over a radio's glowing switch to turn it off. Socks have no brakes, but rugs grip.",
   pitch: 235.0,
   par_seconds: 15,

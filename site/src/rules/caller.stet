@@ -6,8 +6,6 @@ import ./ticks { ticks_a_second }
 
 pub data Caller {
   key name: Text,
-  // What the producer has written on her card.
-  note: Text,
   tip: Text,
   // The pitch of her voice, in hertz.
   pitch: F64,

@@ -1,5 +1,6 @@
 // The house and all that's in it. What stays still has layers of its own, so it's only painted
 // once.
+import ../controls
 import ../rules/call { Call }
 import ../rules/caller { Caller }
 import ../rules/house { plot_height, plot_width }
@@ -11,7 +12,13 @@ import ./furniture { Furnishings }
 pub view Stage(caller: Caller, call: Call, outfit: Int) {
   house = caller.house
 
-  <div class="plan">
+  <div
+    class="plan"
+    on.pointerdown={controls.press_pointer(event)}
+    on.pointermove={controls.move_pointer(event)}
+    on.pointerup={controls.release_pointer(event)}
+    on.pointercancel={controls.release_pointer(event)}
+  >
     <svg viewBox="0 0 {plot_width} {plot_height}" aria-hidden="true"><Floors house={house}/></svg>
     <svg viewBox="0 0 {plot_width} {plot_height}" aria-hidden="true">
       <Furnishings house={house}/>

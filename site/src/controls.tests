@@ -1,0 +1,73 @@
+import test_tabs { wait }
+import ./playing { her_position, on_air, plan }
+
+with test_tabs
+
+const start = point(400.0, 740.0)
+
+test "each key pushes her its own way" {
+  (key, x, y) = each(
+    ("up", 0.0, -1.0),
+    ("w", 0.0, -1.0),
+    ("down", 0.0, 1.0),
+    ("s", 0.0, 1.0),
+    ("left", -1.0, 0.0),
+    ("a", -1.0, 0.0),
+    ("right", 1.0, 0.0),
+    ("d", 1.0, 0.0),
+  )
+  tab = on_air()
+  tab.key_down(key)
+  wait(400ms)
+  expect (her_position(tab) - start).with_length(1.0).distance_to(point(x, y)) < 1e-6
+}
+
+test "she slides on after the key is let go" {
+  tab = on_air()
+  tab.key_down("up")
+  wait(400ms)
+  tab.key_up("up")
+  let_go_at = her_position(tab)
+  wait(1s)
+  expect 80.0 < let_go_at.y - her_position(tab).y < 200.0
+}
+
+test "she comes to rest where the mouse is held, and ignores one that only hovers" {
+  tab = on_air()
+  tab.point_at(plan, 480.0, 590.0)
+  wait(500ms)
+  expect her_position(tab) == start
+  tab.pointer_down()
+  wait(3s)
+  expect her_position(tab).distance_to(point(480.0, 590.0)) < 5.0
+}
+
+test "a finger drags like a joystick, and a second one doesn't take over" {
+  tab = on_air()
+  tab.finger_down(plan, 1200.0, 500.0)
+  tab.finger_move(plan, 1200.0, 400.0)
+  tab.finger_down(plan, 100.0, 800.0, finger: 2)
+  tab.finger_up(finger: 2)
+  wait(1s)
+  expect her_position(tab).x == start.x and her_position(tab).y < start.y - 120.0
+}
+
+test "a touch that's interrupted stops pushing" {
+  tab = on_air()
+  tab.finger_down(plan, 1200.0, 500.0)
+  tab.finger_move(plan, 1200.0, 400.0)
+  tab.cancel_touch()
+  wait(1s)
+  expect her_position(tab).y > start.y - 100.0
+}
+
+test "leaving the tab puts her on hold, and lets go of the keys" {
+  tab = on_air()
+  tab.key_down("up")
+  tab.hide()
+  wait(5s)
+  tab.show()
+  tab.click("Back on the air")
+  wait(1s)
+  expect her_position(tab) == start
+}

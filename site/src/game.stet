@@ -1,0 +1,63 @@
+// The call that's on the page, and the loop that runs it.
+import ./callers/lineup { callers }
+import ./controls
+import ./rules/call { Call }
+import ./rules/ticks { tick_seconds }
+
+// After a longer gap between frames, the call slows down and doesn't jump.
+const longest_frame_seconds = 0.1
+
+pub type Phase = waiting | on_air | paused | ended
+
+pub var line = 0
+pub var phase = Phase.waiting
+pub var call = Call(callers[0].house)
+
+pub live caller = callers[@line]
+
+pub fn take_call() {
+  @call = Call(@caller.house)
+  @phase = :on_air
+}
+
+pub fn pause() {
+  if @phase == :on_air { @phase = :paused }
+}
+
+pub fn resume() {
+  if @phase == :paused { @phase = :on_air }
+}
+
+// The call goes on after its ending, until the last words have been said.
+live is_running = @phase is :on_air | :ended and @caller.speech_in(@call) is not none
+
+task run_call {
+  run while @is_running
+
+  var last_frame = await Window.next_frame(), owed = 0.0
+  loop {
+    now = await Window.next_frame()
+    owed += min((now - last_frame) / 1000.0, longest_frame_seconds)
+    last_frame = now
+
+    // Rounding to the nearest tick gives one to a frame at 60 Hz, even if the frames jitter.
+    while owed > tick_seconds / 2.0 and @is_running {
+      owed -= tick_seconds
+      tick()
+    }
+  }
+}
+
+fn tick() {
+  @call.step(@caller.house, controls.steering_for(@call.body))
+  if @call.ending is not none { @phase = :ended }
+}
+
+// A key that's let go in another window is never reported.
+task pause_when_away {
+  loop {
+    await Window.wait_for(["blur", "visibilitychange"])
+    controls.release_all()
+    pause()
+  }
+}

@@ -1,0 +1,46 @@
+// Steps and questions that the page tests share.
+import test_tabs { BrowserTab, becomes_true, css, open_tab }
+import ./rules/geometry { Vector, point }
+
+pub const plan = css(".plan [role=img]")
+
+pub fn on_air() -> BrowserTab {
+  tab = open_tab("/")
+  tab.set_frame_rate(12)
+  tab.click("Take the call")
+  tab
+}
+
+pub fn numbers_in(text: Str) -> List<F64> {
+  text
+    .replace("(", " ")
+    .replace(")", " ")
+    .replace(",", " ")
+    .words()
+    .list()
+    .filter_map(word => word.to_float())
+}
+
+pub fn her_position(tab: BrowserTab) -> Vector {
+  numbers = numbers_in(tab.attribute(css(".figure"), "transform") else "")
+  point(numbers[0], numbers[1])
+}
+
+// Holds the mouse on each spot until she gets there, or the call ends.
+pub fn lead_through(tab: BrowserTab, spots: [(F64, F64)]) {
+  for index, (x, y) in spots {
+    tab.point_at(plan, x, y)
+    if index == 0 { tab.pointer_down() }
+    expect becomes_true(6s, () => {
+      her_position(tab).distance_to(point(x, y)) < 55.0 or tab.count(css(".notice")) > 0
+    })
+  }
+
+  tab.pointer_up()
+}
+
+// From where Doris starts, past the kitchen, bedside and living room switches.
+pub const winning_route = [
+  (400.0, 480.0), (330.0, 220.0), (500.0, 290.0), (750.0, 290.0), (1030.0, 230.0), (870.0, 340.0),
+  (880.0, 680.0), (1270.0, 700.0),
+]

@@ -1,0 +1,26 @@
+.notice {
+  position: absolute;
+  inset: 50% auto auto 50%;
+  translate: -50% -50%;
+  display: grid;
+  gap: 0.6rem;
+  width: max-content;
+  max-width: 94%;
+  padding: clamp(1rem, 3vw, 1.75rem);
+  border: 2px solid var(--amber);
+  border-radius: 1rem;
+  background: var(--night);
+  box-shadow: 0 1rem 3rem #000a;
+  text-align: center;
+  animation: appear 0.3s ease-out;
+}
+
+@keyframes appear { from { opacity: 0; } }
+
+h2 { font-size: clamp(1.4rem, 3vw, 2rem); font-style: italic; }
+ul { display: flex; justify-content: center; gap: 1.25rem; margin: 0.5rem 0; padding: 0; }
+li { display: grid; justify-items: center; align-content: start; gap: 0.3rem; color: var(--faint); }
+li :global(svg) { width: 2.5rem; height: 2.5rem; stroke-width: 1.2; }
+.earned { color: var(--amber); }
+.earned :global(svg) { fill: currentColor; }
+footer { display: flex; flex-wrap: wrap; justify-content: center; gap: 0.5rem; margin-top: 0.4rem; }

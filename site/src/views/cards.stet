@@ -1,0 +1,56 @@
+// What lies over the house while the call is paused, and once it has ended.
+import icons { Icon }
+import ../game
+import ../rules/call { Outcome }
+import ../rules/caller { Star }
+import ../rules/ticks { clock }
+
+pub view PauseCard() {
+  <section class="notice" aria-label="Paused">
+    <h2>"{game.caller.name} is on hold"</h2>
+    <footer>
+      <button class="primary" autofocus on.click={game.resume()}>
+        <Icon name={icons.play}/>"Back on the air"
+      </button>
+      <button on.click={game.take_call()}><Icon name={icons.rotate_ccw}/>"Start over"</button>
+    </footer>
+  </section>
+}
+
+table headline(outcome: Outcome) -> Str {
+  :cleared     => "Peace at last"
+  :cut_off     => "The host hung up"
+  :out_of_time => "Bumped for the news"
+}
+
+pub view ResultCard(outcome: Outcome) {
+  live earned = game.caller.stars_for(game.call)
+
+  radios = game.caller.house.radios.size
+
+  <section class="notice" aria-label="Result">
+    <h2>{headline(outcome)}</h2>
+    <p role="status">
+      "{game.call.switches.off_count} of {radios} radios off in {clock(game.call.ticks_taken())}"
+    </p>
+    <ul>
+      for star in Star.all {
+        <li class.earned={@earned.has(star)}>
+          <span role="img" aria-label={if @earned.has(star) { "Earned" } else { "Missed" }}>
+            <Icon name={icons.star}/>
+          </span>
+          match star {
+            :all_off => "Every radio off"
+            :no_howl => "Without a howl"
+            :in_time => "Within {game.caller.par_seconds} s"
+          }
+        </li>
+      }
+    </ul>
+    <footer>
+      <button class="primary" autofocus on.click={game.take_call()}>
+        <Icon name={icons.rotate_ccw}/>"Try again"
+      </button>
+    </footer>
+  </section>
+}

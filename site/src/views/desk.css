@@ -1,0 +1,21 @@
+.introduction { display: flex; flex-wrap: wrap; gap: 0.75rem 1.25rem; align-items: center; }
+.introduction > div { flex: 1 1 20rem; display: grid; gap: 0.2rem; }
+.introduction h2 { font-size: 1.3rem; }
+.introduction button { min-height: 3.25rem; padding-inline: 1.4rem; font-size: 1.1rem; font-weight: 700; }
+.hint { color: var(--faint); }
+.with-touch { display: none; }
+
+@media (pointer: coarse) {
+  .with-keys { display: none; }
+  .with-touch { display: block; }
+}
+
+.caption b { color: var(--amber); font-size: 0.75rem; letter-spacing: 0.14em; text-transform: uppercase; }
+
+.caption p {
+  font: italic clamp(1.15rem, 2.1vw, 1.7rem) / 1.3 var(--font-heading);
+  text-shadow:
+    0.3em 0.14em 1px rgb(255 110 80 / calc(var(--swell) * 0.7)),
+    0.6em 0.28em 2px rgb(255 110 80 / calc(var(--swell) * 0.7 - 0.2)),
+    0.9em 0.42em 3px rgb(255 110 80 / calc(var(--swell) * 0.7 - 0.35));
+}
