@@ -32,3 +32,6 @@ body, .studio { background: var(--night); color: var(--cream); }
 .scene { position: relative; }
 .desk { display: flex; flex-wrap: wrap; align-items: center; gap: 0.25rem 1rem; min-height: 7rem; padding-inline: 2.8%; }
 .desk > :first-child { flex: 1; }
+
+h1, h2, p { margin: 0; }
+h1, h2 { font-family: var(--font-heading); }

@@ -106,8 +106,11 @@ pub fn Call.ticks_taken(self) -> Int { @ending?.tick else @tick }
 pub fn Call.gain_from(self, radio: Int) -> F64 {
   echo = @echoes[radio] else return 0.0
   if not @is_connected() { return 0.0 }
-  echo.gain * gain_of(decibels_added_a_second * seconds_in(@tick))
+  echo.gain * @boost()
 }
+
+// How far the engineer has turned her up.
+pub fn Call.boost(self) -> F64 { gain_of(decibels_added_a_second * seconds_in(@tick)) }
 
 pub fn Call.loop_gain(self) -> F64 {
   var total = 0.0

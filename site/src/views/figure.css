@@ -5,7 +5,7 @@
 .outfit-3 { --gown: #1f9bb5; --hair: #8e8e96; --skin: #99643f; }
 .outfit-4 { --gown: #3b5ba9; --hair: #f1e3b4; --skin: #eebd92; }
 
-.shadow { fill: #2b1606; stroke: none; opacity: 0.25; }
+.shadow { fill: #000; stroke: none; opacity: 0.4; }
 .gown { fill: var(--gown); }
 .hair { fill: var(--hair); }
 .skin { fill: var(--skin); }

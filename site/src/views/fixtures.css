@@ -1,10 +1,11 @@
-.sill { stroke: #3d5a66; stroke-width: 3; stroke-dasharray: 5 9; opacity: 0.5; }
-.door-edge { stroke: var(--ink); stroke-width: 16; stroke-linecap: round; }
-.door { stroke: #fffaf0; stroke-width: 9; stroke-linecap: round; }
+.sill { stroke: #dccfb2; stroke-width: 3; stroke-dasharray: 5 9; opacity: 0.5; }
+.door-edge { stroke: var(--ink); stroke-width: 17; stroke-linecap: round; }
+.door { stroke: #7fd0e6; stroke-width: 11; stroke-linecap: round; }
 .hinge { fill: var(--amber); stroke: var(--ink); stroke-width: 3; }
 
 .radio { stroke: var(--ink); stroke-width: 3; stroke-linecap: round; stroke-linejoin: round; }
 .cord, .wire, .symbol { fill: none; }
+.cord, .aerial { stroke: #a9b3b0; }
 .case { fill: #8b8f92; }
 .cloth { fill: #c5c6c2; }
 .dial { fill: #5c6266; }

@@ -33,7 +33,7 @@ pub view RadioSet(radio: Radio, is_on: Bool) {
 view Cabinet(model: Model) {
   match model {
     :transistor => {
-      <path class="wire" d="M16-22l20-24"/>
+      <path class="aerial" d="M16-22l20-24"/>
       <rect class="case" x="-36" y="-23" width="72" height="48" rx="10"/>
       <rect class="cloth" x="-28" y="-14" width="30" height="30" rx="4"/>
       <path class="wire" d="M-28-4h30M-28 6h30"/>

@@ -1,5 +1,5 @@
-.rug { --pile: #9fc0b4; fill: none; stroke: #fbf3df; }
-.rug.second { --pile: #b9b4d4; }
+.rug { --pile: #2c6563; fill: none; stroke: #a9b3b080; }
+.rug.second { --pile: #544c86; }
 .fringe { stroke-width: 14; stroke-dasharray: 4 4; }
 .pile { fill: var(--pile); stroke: none; }
 .border { stroke-width: 5; }

@@ -27,9 +27,9 @@ table pattern_for(flooring: Flooring) -> Literal {
 view Patterns() {
   <defs>
     <pattern id="oak" width="260" height="56" patternUnits="userSpaceOnUse">
-      <rect width="260" height="56" fill="#f1dcb4"/>
-      <path d="M0 0h150v28H0zM80 28h180v28H80z" fill="#edd5a8"/>
-      <path d="M0 1h260M0 28h260M150 0v28M80 28v28" stroke="#dfc391" stroke-width="2"/>
+      <rect width="260" height="56" fill="#40363c"/>
+      <path d="M0 0h150v28H0zM80 28h180v28H80z" fill="#3b3239"/>
+      <path d="M0 1h260M0 28h260M150 0v28M80 28v28" stroke="#2f2831" stroke-width="2"/>
     </pattern>
     <pattern
       id="parquet"
@@ -38,20 +38,20 @@ view Patterns() {
       patternUnits="userSpaceOnUse"
       patternTransform="rotate(45)"
     >
-      <rect width="120" height="120" fill="#eed3a4"/>
-      <path d="M0 0h60v120h60V60H0z" fill="#e9ca96"/>
+      <rect width="120" height="120" fill="#3d3542"/>
+      <path d="M0 0h60v120h60V60H0z" fill="#37303d"/>
       <path
         d="M20 0v60M40 0v60M60 20h60M60 40h60M0 80h60M0 100h60M80 60v60M100 60v60"
-        stroke="#e0bd86"
+        stroke="#2e2835"
         stroke-width="2"
       />
     </pattern>
     <pattern id="checks" width="100" height="100" patternUnits="userSpaceOnUse">
-      <rect width="100" height="100" fill="#f7efd9"/>
-      <path d="M0 0h50v100h50V50H0z" fill="#d3e3cb"/>
+      <rect width="100" height="100" fill="#2f4650"/>
+      <path d="M0 0h50v100h50V50H0z" fill="#273b45"/>
     </pattern>
     <pattern id="tiles" width="50" height="50" patternUnits="userSpaceOnUse">
-      <rect width="50" height="50" fill="#d6e7e8" stroke="#f2f8f4" stroke-width="4"/>
+      <rect width="50" height="50" fill="#2d4259" stroke="#24364a" stroke-width="4"/>
     </pattern>
   </defs>
 }

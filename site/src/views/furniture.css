@@ -1,5 +1,5 @@
-.shadows { fill: #2b1606; opacity: 0.2; }
-.wall { fill: #3d5a66; }
+.shadows { fill: #000; opacity: 0.3; }
+.wall { fill: #dccfb2; }
 .piece { stroke: var(--ink); stroke-width: 3; stroke-linejoin: round; }
 .fine { stroke-width: 1.5; }
 .cushion { fill: #fff; fill-opacity: 0.2; }
@@ -10,7 +10,7 @@
 .mint { fill: #8fcab4; }
 .linen { fill: #fffaf0; }
 .walnut { fill: #8d5a3b; }
-.ebony { fill: #33303a; }
+.ebony { fill: #17161c; }
 .water { fill: #b5dfea; }
 .leaf { fill: #559a5b; stroke-width: 2; }
 

@@ -8,6 +8,8 @@ import ./figure { Figure }
 import ./fixtures { RadioSet, SwingDoor }
 import ./floors { Floors }
 import ./furniture { Furnishings }
+import ./rays { Rays }
+import ./ripples { Ripples }
 
 pub view Stage(caller: Caller, call: Call, outfit: Int) {
   house = caller.house
@@ -20,10 +22,12 @@ pub view Stage(caller: Caller, call: Call, outfit: Int) {
     on.pointercancel={controls.release_pointer(event)}
   >
     <svg viewBox="0 0 {plot_width} {plot_height}" aria-hidden="true"><Floors house={house}/></svg>
+    <Ripples/>
     <svg viewBox="0 0 {plot_width} {plot_height}" aria-hidden="true">
       <Furnishings house={house}/>
     </svg>
     <svg viewBox="0 0 {plot_width} {plot_height}" role="img" aria-label="{caller.name}'s house">
+      <Rays call={call}/>
       for index, way in house.doorways key index {
         if call.doors[index] is some(door) { <SwingDoor way={way} door={door}/> }
       }

@@ -1,0 +1,34 @@
+import test_tabs { BrowserTab, css, open_tab, wait }
+import ../playing { lead_through, on_air, winning_route }
+
+with test_tabs
+
+fn ray(tab: BrowserTab, radio: Int) -> Text? {
+  tab.attribute(css(":nth-child({radio + 1} of g:has(.ray)) .ray"), "points")
+}
+
+test "each radio's ray runs through the doorways to the phone" {
+  tab = open_tab("/")
+  expect ray(tab, 0) == "300,100 400,500 400,740"
+  expect ray(tab, 2) == "1390,660 600,710 400,740"
+
+  // The bedroom's door to the kitchen is shut, so its sound goes round by the living room.
+  expect ray(tab, 1) == "1110,100 850,420 600,710 400,740"
+}
+
+// The red, green and opacity of the dot that's centered on a spot of the plan.
+fn dot_at(tab: BrowserTab, x: F64, y: F64) -> (Int, Int, Int) {
+  scale = tab.bounding_box(css("canvas")).width / plot_width
+  color = tab.color_at(css("canvas"), x * scale, y * scale)
+  (color.r, color.g, color.a)
+}
+
+test "switching a radio off turns the red dots near it pale, and its ray goes" {
+  tab = on_air()
+
+  // The kitchen radio gives 0.9 here, and the other two take that over 1, so the dot is red.
+  expect dot_at(tab, 260.0, 169.0) == (255, 90, 255)
+  lead_through(tab, winning_route[..2])
+  wait(1s)
+  expect dot_at(tab, 260.0, 169.0) == (201, 167, 255) and tab.count(css(".ray")) == 2
+}
