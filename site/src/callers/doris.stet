@@ -29,10 +29,10 @@ const words = Script {
 const bungalow = House {
   start: point(400.0, 740.0),
   rooms: [
-    Room { name: "Hall", area: rect(50.0, 500.0, 600.0, 900.0), flooring: :parquet },
-    Room { name: "Kitchen", area: rect(50.0, 50.0, 600.0, 500.0), flooring: :checks },
-    Room { name: "Bedroom", area: rect(600.0, 50.0, 1450.0, 420.0), flooring: :oak },
-    Room { name: "Living room", area: rect(600.0, 420.0, 1450.0, 900.0), flooring: :parquet },
+    Room { area: rect(50.0, 500.0, 600.0, 900.0), flooring: :parquet },
+    Room { area: rect(50.0, 50.0, 600.0, 500.0), flooring: :checks },
+    Room { area: rect(600.0, 50.0, 1450.0, 420.0), flooring: :oak },
+    Room { area: rect(600.0, 420.0, 1450.0, 900.0), flooring: :parquet },
   ],
   doorways: [
     doorway(330.0, 500.0, :east),

@@ -5,7 +5,7 @@ import ../rules/house { House }
 import ../rules/socks { body_radius }
 
 const spacing = 20.0
-const cruising_speed = 420.0
+const cruising_speed = 300.0
 
 data Cell { column: Int, row: Int }
 
@@ -39,6 +39,8 @@ fn steps_to(goal: Vector, house: House) -> Map<Cell, Int> {
 }
 
 fn steering_for(call: Call, steps: Map<Cell, Int>) -> Vector {
+  // It stops wherever there's shelter, until the echo has died down.
+  if call.feedback.swell() > 0.55 and call.loop_gain() < 0.8 { return call.body.velocity * -1.0 }
   var ahead = cell_at(call.body.position)
   for _ in 0..5 {
     ahead = ahead.around().min_by(cell => steps.get(cell) else 9999) else ahead

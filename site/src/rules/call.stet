@@ -112,8 +112,9 @@ pub fn Call.gain_from(self, radio: Int) -> F64 {
 // How far the engineer has turned her up.
 pub fn Call.boost(self) -> F64 { gain_of(decibels_added_a_second * seconds_in(@tick)) }
 
+// The radios are out of step with each other, so it's their powers that add up.
 pub fn Call.loop_gain(self) -> F64 {
-  var total = 0.0
-  for radio in 0..@echoes.size { total += @gain_from(radio) }
-  total
+  var power = 0.0
+  for radio in 0..@echoes.size { power += @gain_from(radio).powi(2) }
+  power.sqrt()
 }

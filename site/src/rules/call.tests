@@ -30,11 +30,11 @@ test "sliding to and fro over a switch counts it once" {
   expect call.switches.off_count == 1 and call.switches.is_on(0) and call.ending is none
 }
 
-test "standing by a radio gets her cut off after three seconds of howl, and then she can't play on" {
+test "standing by a radio gets her cut off after four seconds of howl, and then she can't play on" {
   house = House { ..samples.ring(), start: point(380.0, 300.0) }
   var call = Call(house)
   while call.ending is none { call.step(house, Vector {}) }
-  expect call.ending?.outcome == :cut_off and call.feedback.howled_ticks == 180
+  expect call.ending?.outcome == :cut_off and call.feedback.howled_ticks == 240
   steer(edit call, house, point(-1.0, -1.0), 120)
   expect call.body.position == house.start and not call.feedback.is_howling()
 }
@@ -54,4 +54,10 @@ test "a rug holds her back" {
   var call = Call(house)
   steer(edit call, house, west, 50)
   expect call.body.velocity.length().is_near(250.0, 5.0)
+}
+
+test "two radios that are as loud as each other come back 3 dB louder than one" {
+  house = samples.two_rooms()
+  doubled = House { ..house, radios: house.radios + house.radios }
+  expect (Call(doubled).loop_gain() / Call(house).loop_gain()).is_near(1.4142, 1e-4)
 }

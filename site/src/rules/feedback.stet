@@ -2,14 +2,17 @@
 // than it left, it swells into a howl.
 import ./ticks { tick_seconds, ticks_a_second }
 
-const round_trip_seconds = 0.4
+const round_trip_seconds = 0.5
+
+// The phone overloads beyond this, so even the loudest room gives her some warning.
+pub const highest_gain = 1.55
 
 // An echo is measured in multiples of her own voice. The line can't carry more than the loudest.
-const howling_echo = 20.0
-const loudest_echo = 23.0
+const howling_echo = 30.0
+const loudest_echo = 33.0
 
 // The host puts up with this much howling in the whole call.
-const patience_ticks = 3 * ticks_a_second
+const patience_ticks = 4 * ticks_a_second
 
 pub type Feedback { echo: F64, pub readonly howled_ticks: Int }
 
@@ -17,7 +20,7 @@ pub fn Feedback.new() -> Feedback { Feedback { echo: 0.0, howled_ticks: 0 } }
 
 // Moves on by a tick, in which `gain` of what goes out comes back.
 pub fn Feedback.go_round(edit self, gain: F64) {
-  returning = gain * (1.0 + @echo)
+  returning = min(gain, highest_gain) * (1.0 + @echo)
   @echo = min(@echo + (returning - @echo) * tick_seconds / round_trip_seconds, loudest_echo)
   if @is_howling() { @howled_ticks += 1 }
 }

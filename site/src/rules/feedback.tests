@@ -8,13 +8,13 @@ test "an echo that comes back at half strength adds up to her own voice, and nev
   expect settled.echo.is_near(1.0, 1e-6) and settled.howled_ticks == 0
 }
 
-test "an echo that comes back louder gives about a second's warning, and then howls" {
-  expect 0.5 < after(60, 1.5, Feedback()).swell() < 1.0
-  expect after(120, 1.5, Feedback()).is_howling()
+test "an echo that comes back louder gives about two seconds' warning, and then howls" {
+  expect 0.5 < after(120, 1.5, Feedback()).swell() < 1.0
+  expect after(150, 1.5, Feedback()).is_howling()
 }
 
 test "shelter ends a howl at once, but the host doesn't forget it" {
-  howling = after(150, 1.5, Feedback())
+  howling = after(180, 1.5, Feedback())
   sheltered = after(10, 0.3, howling)
   expect not sheltered.is_howling()
   expect after(600, 0.0, sheltered).patience_left() == sheltered.patience_left() < patience_ticks

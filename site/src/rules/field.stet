@@ -49,7 +49,7 @@ fn reading_at(spot: Vector, house: House, playing: [(Radio, Spread)]) -> Reading
   var reading = Reading { spot }, loudest = 0.0
   for (radio, spread) in playing {
     echo = echo_at(house, radio, spread, spot) else continue
-    reading.gain += echo.gain
+    reading.gain = reading.gain.hypot(echo.gain)
     if echo.gain > loudest {
       loudest = echo.gain
       reading.distance = echo.distance()

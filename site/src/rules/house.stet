@@ -11,7 +11,7 @@ const doorway_width = 140.0
 
 pub type Flooring = oak | parquet | checks | tiles
 
-pub data Room { name: Text, area: Rect, flooring: Flooring }
+pub data Room { area: Rect, flooring: Flooring }
 
 // A doorway runs from its hinge to its latch. `door` is how many degrees open its door begins, or
 // none for an arch.
@@ -52,9 +52,9 @@ pub fn piece(kind: Furnishing, area: Rect, facing: Side = :south) -> Furniture {
 
 // `power` is how many decibels louder her voice comes back if the phone is right at the speaker.
 pub table Model | power: F64 | half_width: F64 {
-  transistor    | 0.0        | 30.0
-  cathedral     | 2.0        | 34.0
-  radiogram     | 5.0        | 50.0
+  transistor    | 3.0        | 30.0
+  cathedral     | 4.5        | 34.0
+  radiogram     | 6.0        | 50.0
 }
 
 // A radio is turned off by a foot switch on its cord.

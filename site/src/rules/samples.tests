@@ -3,7 +3,7 @@ import ./geometry { point, rect }
 import ./house { House, Room, doorway, radio }
 
 fn room(left: F64, top: F64) -> Room {
-  Room { name: "Room", area: rect(left, top, left + 600.0, top + 600.0), flooring: :oak }
+  Room { area: rect(left, top, left + 600.0, top + 600.0), flooring: :oak }
 }
 
 // Two rooms side by side, with a shut door whose middle is at (600, 300).

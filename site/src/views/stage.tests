@@ -26,7 +26,7 @@ fn dot_at(tab: BrowserTab, x: F64, y: F64) -> (Int, Int, Int) {
 test "switching a radio off turns the red dots near it pale, and its ray goes" {
   tab = on_air()
 
-  // The kitchen radio gives 0.9 here, and the other two take that over 1, so the dot is red.
+  // The kitchen radio gives about 1.3 here, so the dot is red.
   expect dot_at(tab, 260.0, 169.0) == (255, 90, 255)
   lead_through(tab, winning_route[..2])
   wait(1s)
