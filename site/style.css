@@ -19,7 +19,7 @@ body, .studio { background: var(--night); color: var(--cream); }
 /* The house is as wide as it can be while the desk under it stays in the window. */
 .studio {
   display: grid;
-  grid-template-columns: minmax(0, max(30rem, (100dvh - 12.5rem) * 1500 / 950));
+  grid-template-columns: minmax(0, max(30rem, (100dvh - 12.5rem) * 1500 / 950)) 14rem;
   gap: 0 0.5rem;
   place-content: center;
   min-height: 100dvh;
@@ -35,3 +35,9 @@ body, .studio { background: var(--night); color: var(--cream); }
 
 h1, h2, p { margin: 0; }
 h1, h2 { font-family: var(--font-heading); }
+
+@media (max-width: 760px) {
+  .studio { grid-template-columns: minmax(0, 1fr); align-content: start; padding-inline: 0; }
+  .masthead { padding-inline: 0.75rem; }
+  .masthead h1 { font-size: 1.35rem; }
+}

@@ -3,6 +3,7 @@ import ./controls
 import ./game
 import ./views/cards { PauseCard, ResultCard }
 import ./views/desk { Caption, Introduction }
+import ./views/dials { Dials }
 import ./views/stage { Stage }
 
 view Page() {
@@ -33,5 +34,11 @@ view Page() {
         }
       </div>
     </main>
+    <Dials
+      caller={game.caller}
+      call={game.call}
+      lamp={game.phase.lamp}
+      is_lit={game.phase == :on_air}
+    />
   </div>
 }

@@ -1,5 +1,5 @@
 import test_tabs { becomes_true, css, open_tab, wait }
-import ./playing { her_position, lead_through, on_air, plan, winning_route }
+import ./playing { her_position, lead_through, loiter_by_radio, on_air, winning_route }
 
 with test_tabs
 
@@ -41,11 +41,7 @@ test "a quick tour of the switches earns three stars, and trying again turns the
 
 test "loitering by a radio makes the host hang up" {
   tab = on_air()
-  lead_through(tab, [(420.0, 480.0), (420.0, 130.0)])
-
-  // She has to be held there, or she slides away to safety.
-  tab.point_at(plan, 370.0, 100.0)
-  tab.pointer_down()
+  loiter_by_radio(tab)
   expect becomes_true(30s, () => tab.is_visible("The host hung up"))
   expect tab.has_text(css(".notice p"), "0 of 3 radios off") and tab.count(css(".earned")) == 0
 }

@@ -7,7 +7,13 @@ import ./rules/ticks { tick_seconds }
 // After a longer gap between frames, the call slows down and doesn't jump.
 const longest_frame_seconds = 0.1
 
-pub type Phase = waiting | on_air | paused | ended
+// `lamp` is what the sign over the dials says.
+pub table Phase | lamp: Str {
+  waiting       | "Stand by"
+  on_air        | "On air"
+  paused        | "On hold"
+  ended         | "Wrapping up"
+}
 
 pub var line = 0
 pub var phase = Phase.waiting

@@ -44,3 +44,10 @@ pub const winning_route = [
   (400.0, 480.0), (330.0, 220.0), (500.0, 290.0), (750.0, 290.0), (1030.0, 230.0), (870.0, 340.0),
   (880.0, 680.0), (1270.0, 700.0),
 ]
+
+// Holds her beside the kitchen radio, out of reach of its switch.
+pub fn loiter_by_radio(tab: BrowserTab) {
+  lead_through(tab, [(420.0, 480.0), (420.0, 130.0)])
+  tab.point_at(plan, 370.0, 100.0)
+  tab.pointer_down()
+}
