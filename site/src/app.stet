@@ -1,10 +1,12 @@
 import icons { Icon }
+import widgets/tabs
 import ./controls
 import ./game
 import ./views/cards { PauseCard, ResultCard }
 import ./views/desk { Caption, Introduction }
 import ./views/dials { Dials }
 import ./views/stage { Stage }
+import ./views/switchboard { Switchboard }
 
 view Page() {
   <div
@@ -14,31 +16,37 @@ view Page() {
   >
     <header class="masthead">
       <h1>"Turn Your Radio Down"</h1>
+      <Switchboard/>
     </header>
-    <main>
-      <div class="scene">
-        <Stage caller={game.caller} call={game.call} outfit={game.line}/>
-        if game.phase == :paused { <PauseCard/> }
-        if game.phase == :ended and game.call.ending is some(ending) {
-          <ResultCard outcome={ending.outcome}/>
-        }
-      </div>
-      <div class="desk">
-        if game.phase == :waiting {
-          <Introduction caller={game.caller}/>
-        } else {
-          <Caption caller={game.caller} call={game.call}/>
-        }
-        if game.phase == :on_air {
-          <button on.click={game.pause()}><Icon name={icons.pause}/>"Hold"</button>
-        }
-      </div>
-    </main>
+    <main><tabs.Panel id="lines"><Scene/><Desk/></tabs.Panel></main>
     <Dials
       caller={game.caller}
       call={game.call}
       lamp={game.phase.lamp}
       is_lit={game.phase == :on_air}
     />
+  </div>
+}
+
+view Scene() {
+  <div class="scene">
+    <Stage caller={game.caller} call={game.call} outfit={game.line}/>
+    if game.phase == :paused { <PauseCard/> }
+    if game.phase == :ended and game.call.ending is some(ending) {
+      <ResultCard outcome={ending.outcome}/>
+    }
+  </div>
+}
+
+view Desk() {
+  <div class="desk">
+    if game.phase == :waiting {
+      <Introduction caller={game.caller}/>
+    } else {
+      <Caption caller={game.caller} call={game.call}/>
+    }
+    if game.phase == :on_air {
+      <button on.click={game.pause()}><Icon name={icons.pause}/>"Hold"</button>
+    }
   </div>
 }

@@ -1,7 +1,9 @@
 // The call that's on the page, and the loop that runs it.
+import storage
 import ./callers/lineup { callers }
 import ./controls
 import ./rules/call { Call }
+import ./rules/logbook { Best, Logbook }
 import ./rules/ticks { tick_seconds }
 
 // After a longer gap between frames, the call slows down and doesn't jump.
@@ -20,6 +22,15 @@ pub var phase = Phase.waiting
 pub var call = Call(callers[0].house)
 
 pub live caller = callers[@line]
+
+live logbook = storage.slot("logbook", Logbook {})
+pub live bests = @logbook.value.by_caller
+
+pub fn choose_line(chosen: Int) {
+  @line = chosen
+  @call = Call(@caller.house)
+  @phase = :waiting
+}
 
 pub fn take_call() {
   @call = Call(@caller.house)
@@ -56,7 +67,15 @@ task run_call {
 
 fn tick() {
   @call.step(@caller.house, controls.steering_for(@call.body))
-  if @call.ending is not none { @phase = :ended }
+  if @phase == :on_air and @call.ending is not none { wrap_up() }
+}
+
+fn wrap_up() {
+  @phase = :ended
+  stars = @caller.stars_for(@call).size
+  if stars == 0 { return }
+  (name, latest) = (@caller.name, Best { stars, ticks: @call.ticks_taken() })
+  @logbook.change(it => it.add(name, latest))
 }
 
 // A key that's let go in another window is never reported.

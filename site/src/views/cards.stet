@@ -1,5 +1,6 @@
 // What lies over the house while the call is paused, and once it has ended.
 import icons { Icon }
+import ../callers/lineup { callers }
 import ../game
 import ../rules/call { Outcome }
 import ../rules/caller { Star }
@@ -26,6 +27,7 @@ table headline(outcome: Outcome) -> Str {
 pub view ResultCard(outcome: Outcome) {
   live earned = game.caller.stars_for(game.call)
 
+  has_next = outcome == :cleared and game.line + 1 < callers.size
   radios = game.caller.house.radios.size
 
   <section class="notice" aria-label="Result">
@@ -48,7 +50,12 @@ pub view ResultCard(outcome: Outcome) {
       }
     </ul>
     <footer>
-      <button class="primary" autofocus on.click={game.take_call()}>
+      if has_next {
+        <button class="primary" autofocus on.click={game.choose_line(game.line + 1)}>
+          <Icon name={icons.phone_forwarded}/>"Next caller"
+        </button>
+      }
+      <button class.primary={not has_next} autofocus={not has_next} on.click={game.take_call()}>
         <Icon name={icons.rotate_ccw}/>"Try again"
       </button>
     </footer>
