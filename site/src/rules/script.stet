@@ -46,7 +46,7 @@ fn host(text: Str) -> Line { Line { speaker: :host, text } }
 fn caller(text: Str) -> Line { Line { speaker: :caller, text } }
 fn Line.ticks(self) -> Int { (@text.size + pause_letters) * ticks_a_letter }
 
-// The letter that's being sounded, or none in a pause.
-pub fn Speech.letter(self) -> u8? { @line.text.bytes.get(@letters) }
+// The letter that's being sounded, in lower case, or none in a pause.
+pub fn Speech.letter(self) -> u8? { @line.text.lower_ascii().bytes.get(@letters) }
 
 pub fn Speech.said_so_far(self) -> Str { @line.text.first_bytes(@letters + 1) }

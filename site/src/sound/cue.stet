@@ -1,0 +1,66 @@
+// What one tick of a call should sound like.
+import ../rules/call { Call }
+import ../rules/caller { Caller }
+import ../rules/echo { Echo }
+import ../rules/feedback { highest_gain }
+import ./airwaves { Pickup }
+import ./effects { Effect }
+import ./voice { Mouth, intonation, mouth_for }
+
+const host_pitch = 105.0
+
+// Leaning on something isn't a bump.
+const softest_bump = 45.0
+
+pub data Cue {
+  mouth: Mouth = Mouth.resting,
+  pitch: F64 = host_pitch,
+  pickups: List<Pickup> = [],
+  swell: F64 = 0.0,
+  speed: F64 = 0.0,
+  effects: List<Effect> = [],
+}
+
+pub fn cue_for(caller: Caller, call: Call) -> Cue {
+  cue = Cue {
+    pickups: pickups_in(call),
+    swell: call.feedback.swell(),
+    speed: call.body.velocity.length(),
+    effects: effects_in(call),
+  }
+
+  speech = caller.speech_in(call) else return cue
+  pitch = if speech.line.speaker == :host { host_pitch } else { caller.pitch }
+  Cue { ..cue, mouth: mouth_for(speech.letter() else ' '), pitch: pitch * intonation(speech) }
+}
+
+// The radios share the call's loop gain by how loud each is, so the sound swells when the meter
+// does.
+fn pickups_in(call: Call) -> List<Pickup> {
+  gains = List.filled_by(call.echoes.size, radio => call.gain_from(radio))
+  total = gains.sum()
+  scale = if total > 0.0 { min(call.loop_gain(), highest_gain) / total } else { 0.0 }
+  List.filled_by(gains.size, radio => Pickup {
+    gain: gains[radio] * scale,
+    pan: pan_of(call.echoes[radio]),
+  })
+}
+
+// An echo seems to come from its last doorway, so following it leads to the radio.
+fn pan_of(heard: Echo?) -> F64 {
+  echo = heard else return 0.0
+  toward = echo.corners[echo.corners.size - 2] - echo.corners[echo.corners.size - 1]
+  0.85 * toward.with_length(1.0).x
+}
+
+fn effects_in(call: Call) -> List<Effect> {
+  var effects = List<Effect>()
+  if call.wall_bump > softest_bump and call.is_connected() { effects.push(:thump(call.wall_bump)) }
+  if call.door_bump > softest_bump and call.is_connected() { effects.push(:knock(call.door_bump)) }
+  if call.switches.off_at.has(call.tick) { effects.push(:switch(call.switches.off_count)) }
+  if call.ending?.tick == call.tick {
+    effects.push(if call.is_connected() { :fanfare } else { :hang_up })
+  }
+
+  effects
+}

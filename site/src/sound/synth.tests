@@ -1,0 +1,45 @@
+import ../callers/doris { doris }
+import ../callers/robot
+import ../rules/call { Call }
+import ../rules/geometry { Vector, point }
+import ../rules/house { House }
+import ./cue { cue_for }
+import ./ear { loudness, purity }
+import ./signal { sample_rate }
+
+pub fn standing_at(start: Vector, seconds: Int) -> List<Cue> {
+  house = House { ..doris.house, start }
+  var call = Call(house)
+  List.filled_by(seconds * 60, _ => {
+    call.step(house, Vector {})
+    cue_for(doris, call)
+  })
+}
+
+fn second(samples: [F32], index: Int) -> List<F64> {
+  samples[index * sample_rate..(index + 1) * sample_rate].map(it => F64(it))
+}
+
+test "beside a radio, speech swells into a howl, which stops when she's cut off" {
+  set_time_limit(120s)
+  samples = record(standing_at(point(370.0, 100.0), 10))
+  expect purity(second(samples, 0), 800.0) < 0.1
+  expect purity(second(samples, 5), 800.0) > 0.8
+  expect loudness(second(samples, 5)) > 2.0 * loudness(second(samples, 0))
+  expect purity(second(samples, 9), 800.0) < 0.1
+}
+
+test "the pickups add up to the loop's gain, and come from where the sound does" {
+  call = Call(doris.house)
+  pickups = cue_for(doris, call).pickups
+  expect pickups.map(it => it.gain).sum().is_near(call.loop_gain(), 1e-9)
+
+  // The kitchen's arch is straight ahead, and the living room's door is on her right.
+  expect pickups[0].pan == 0.0 and pickups[2].pan > 0.8
+}
+
+test "each switch chimes once, and a win has one fanfare" {
+  heard = robot.play(doris.house).flat_map(call => cue_for(doris, call).effects)
+  expect heard.filter(it => it is not :thump(_) | :knock(_))
+    == [:switch(1), :switch(2), :switch(3), :fanfare]
+}
