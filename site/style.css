@@ -30,6 +30,9 @@ body, .studio { background: var(--night); color: var(--cream); }
 .masthead { grid-column: 1 / -1; display: flex; flex-wrap: wrap; align-items: center; gap: 0.5rem 1.5rem; padding-left: 1.6rem; }
 .masthead h1 { margin-right: auto; font-size: 1.9rem; font-style: italic; text-shadow: 0.12em 0 #e8432e99, 0.24em 0 #e8432e40; }
 [role="tabpanel"] { margin: 0; padding: 0; outline: none; }
+.volume { display: flex; align-items: center; gap: 0.4rem; }
+.volume input { width: 5.5rem; min-width: 0; }
+.alert { grid-column: 1 / -1; }
 .scene { position: relative; }
 .desk { display: flex; flex-wrap: wrap; align-items: center; gap: 0.25rem 1rem; min-height: 7rem; padding-inline: 2.8%; }
 .desk > :first-child { flex: 1; }

@@ -2,6 +2,7 @@ import icons { Icon }
 import widgets/tabs
 import ./controls
 import ./game
+import ./speaker
 import ./views/cards { PauseCard, ResultCard }
 import ./views/desk { Caption, Introduction }
 import ./views/dials { Dials }
@@ -17,7 +18,24 @@ view Page() {
     <header class="masthead">
       <h1>"Turn Your Radio Down"</h1>
       <Switchboard/>
+      <label class="volume">
+        <Icon name={if speaker.volume == 0 { icons.volume_x } else { icons.volume_2 }}/>
+        <input
+          type="range"
+          aria-label="Volume"
+          min="0"
+          max="100"
+          step="5"
+          value={speaker.volume}
+          on.input={speaker.set_volume(value)}
+        />
+      </label>
     </header>
+    if speaker.is_unavailable {
+      <p class="alert warning">
+        "This browser can't make the sound here, which needs https. You can still play by eye."
+      </p>
+    }
     <main><tabs.Panel id="lines"><Scene/><Desk/></tabs.Panel></main>
     <Dials
       caller={game.caller}

@@ -45,3 +45,10 @@ test "loitering by a radio makes the host hang up" {
   expect becomes_true(30s, () => tab.is_visible("The host hung up"))
   expect tab.has_text(css(".notice p"), "0 of 3 radios off") and tab.count(css(".earned")) == 0
 }
+
+test "the volume is remembered" {
+  tab = open_tab("/")
+  tab.type("Volume", "35")
+  tab.reload()
+  expect tab.value("Volume") == "35"
+}

@@ -5,6 +5,8 @@ import ./controls
 import ./rules/call { Call }
 import ./rules/logbook { Best, Logbook }
 import ./rules/ticks { tick_seconds }
+import ./sound/cue { cue_for }
+import ./speaker
 
 // After a longer gap between frames, the call slows down and doesn't jump.
 const longest_frame_seconds = 0.1
@@ -30,19 +32,26 @@ pub fn choose_line(chosen: Int) {
   @line = chosen
   @call = Call(@caller.house)
   @phase = :waiting
+  speaker.send(:stop)
 }
 
 pub fn take_call() {
   @call = Call(@caller.house)
   @phase = :on_air
+  speaker.wake()
+  speaker.send(:new_call)
 }
 
 pub fn pause() {
-  if @phase == :on_air { @phase = :paused }
+  if @phase != :on_air { return }
+  @phase = :paused
+  speaker.send(:stop)
 }
 
 pub fn resume() {
-  if @phase == :paused { @phase = :on_air }
+  if @phase != :paused { return }
+  @phase = :on_air
+  speaker.wake()
 }
 
 // The call goes on after its ending, until the last words have been said.
@@ -67,6 +76,7 @@ task run_call {
 
 fn tick() {
   @call.step(@caller.house, controls.steering_for(@call.body))
+  speaker.send(:follow(cue_for(@caller, @call)))
   if @phase == :on_air and @call.ending is not none { wrap_up() }
 }
 

@@ -1,0 +1,74 @@
+// What runs on the audio thread. It takes orders from the page, and fills the device's blocks.
+import ./airwaves { Sample }
+import ./cue { Cue }
+import ./limit { is_comfortable, limited }
+import ./signal { glide, sample_rate }
+import ./synth { Synth }
+
+// If the cues stop coming, the sound fades after this long. So a page that hangs can't howl on.
+const samples_a_cue_lasts = sample_rate / 4
+
+// An echo that's all on one side nearly doubles that side, so this leaves room for it.
+const headroom = 0.6
+
+pub type Order = set_volume(F64) | new_call | follow(Cue) | stop
+
+pub type Deck {
+  synth: Synth = Synth(),
+  samples_left: Int = 0,
+  volume: F64 = 0.0,
+  fader: F64 = 0.0,
+  // The device's samples fall between ours. `between` is how far the next is from `earlier` to
+  // `later`.
+  stride: F64,
+  between: F64 = 0.0,
+  earlier: Sample = Sample {},
+  later: Sample = Sample {},
+}
+
+pub fn Deck.new(device_rate: F64) -> Deck { Deck { stride: F64(sample_rate) / device_rate } }
+
+pub fn Deck.obey(edit self, take order: Order) {
+  match take order {
+    :set_volume(volume) => @volume = volume
+    :new_call => @synth = Synth()
+    :follow(cue) => {
+      @synth.follow(cue)
+      @samples_left = samples_a_cue_lasts
+    }
+    :stop => @samples_left = 0
+  }
+}
+
+// The block has a left and a right sample in turn.
+pub fn Deck.fill(edit self, edit block: [F32]) {
+  claim every sample in block { is_comfortable(sample) }
+
+  var frame = Sample {}
+  for index in 0..block.size {
+    invariant every done in 0..index { is_comfortable(block[done]) }
+
+    is_left = index % 2 == 0
+    if is_left { frame = @next_frame() }
+    block[index] = limited(frame.on_air + (if is_left { -frame.side } else { frame.side }))
+  }
+}
+
+fn Deck.next_frame(edit self) -> Sample {
+  @between += @stride
+  while @between >= 1.0 {
+    @between -= 1.0
+    @earlier = @later
+    @later = @next_sample()
+  }
+
+  @earlier + (@later - @earlier) * @between
+}
+
+fn Deck.next_sample(edit self) -> Sample {
+  is_playing = @samples_left > 0
+  if not is_playing and @fader < 1e-4 { return Sample {} }
+  glide(edit @fader, if is_playing { @volume } else { 0.0 }, 0.01)
+  if is_playing { @samples_left -= 1 }
+  @synth.next() * (@fader * headroom)
+}

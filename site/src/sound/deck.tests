@@ -1,0 +1,62 @@
+import ./airwaves { Pickup }
+import ./ear { loudness, purity }
+
+const howl = Cue { mouth: :ah, pickups: [Pickup { gain: 1.5, pan: 0.8 }], swell: 1.0 }
+
+// The left and the right channel.
+fn output(edit deck: Deck, frames: Int) -> (List<F64>, List<F64>) {
+  var block = List.filled(frames * 2, F32(0.0))
+  deck.fill(edit block)
+  (
+    List.filled_by(frames, i => F64(block[2 * i])),
+    List.filled_by(frames, i => F64(block[2 * i + 1])),
+  )
+}
+
+// A deck that has been given the same cue for a second.
+fn playing(cue: Cue, volume: F64 = 1.0, rate: Int = 48_000) -> Deck {
+  var deck = Deck(F64(rate))
+  deck.obey(:set_volume(volume))
+  for _ in 0..10 {
+    deck.obey(:follow(cue))
+    _ = output(edit deck, rate / 10)
+  }
+
+  deck
+}
+
+test "a howl has the same pitch on any device, and is louder on the radio's side" {
+  rate = each(16_000, 44_100, 96_000)
+  var deck = playing(howl, rate: rate)
+  (left, right) = output(edit deck, rate / 10)
+
+  // `purity` takes the samples to be at our own rate.
+  expect purity(right, 800.0 * 24_000.0 / F64(rate)) > 0.8
+  expect loudness(right) > 1.5 * loudness(left)
+}
+
+test "a din far beyond any call's is held at the ceiling" {
+  var deck = playing(Cue { ..howl, pickups: List.filled(8, Pickup { gain: 1e6 }) }, volume: 50.0)
+  expect output(edit deck, 4800).0.map(it => F32(it.abs())).max() == 0.3
+}
+
+test "a real howl at full volume stays under the ceiling, so it isn't clipped" {
+  var deck = playing(howl)
+  expect output(edit deck, 4800).1.all(it => it.abs() < 0.28)
+}
+
+test "the volume scales the sound, down to nothing" {
+  var full = playing(howl), half = playing(howl, volume: 0.5), off = playing(howl, volume: 0.0)
+  expect (loudness(output(edit half, 480).0) / loudness(output(edit full, 480).0)).is_near(
+    0.5,
+    1e-3,
+  )
+  expect loudness(output(edit off, 480).0) == 0.0
+}
+
+test "it falls silent when it's told to stop, or soon after the cues do" {
+  var stopped = playing(howl), starved = playing(howl)
+  stopped.obey(:stop)
+  expect loudness(output(edit stopped, 6000).0[4800..]) == 0.0
+  expect loudness(output(edit starved, 24_000).0[14_400..]) == 0.0
+}
