@@ -8,6 +8,7 @@ import ./views/desk { Caption, Introduction }
 import ./views/dials { Dials }
 import ./views/stage { Stage }
 import ./views/switchboard { Switchboard }
+import ./views/tape { TapePlayer }
 
 view Page() {
   <div
@@ -63,6 +64,7 @@ view Desk() {
     } else {
       <Caption caller={game.caller} call={game.call}/>
     }
+    if game.phase == :replaying { <TapePlayer/> }
     if game.phase == :on_air {
       <button on.click={game.pause()}><Icon name={icons.pause}/>"Hold"</button>
     }

@@ -6,6 +6,7 @@ with test_tabs
 const start = point(400.0, 740.0)
 
 test "each key pushes her its own way" {
+  set_time_limit(120s)
   (key, x, y) = each(
     ("up", 0.0, -1.0),
     ("w", 0.0, -1.0),

@@ -17,11 +17,15 @@ pub table Phase | lamp: Str {
   on_air        | "On air"
   paused        | "On hold"
   ended         | "Wrapping up"
+  replaying     | "Replay"
 }
 
 pub var line = 0
 pub var phase = Phase.waiting
 pub var call = Call(callers[0].house)
+
+// The call as it stood at each tick.
+pub var tape = List<Call>()
 
 pub live caller = callers[@line]
 
@@ -37,6 +41,7 @@ pub fn choose_line(chosen: Int) {
 
 pub fn take_call() {
   @call = Call(@caller.house)
+  @tape = [@call]
   @phase = :on_air
   speaker.wake()
   speaker.send(:new_call)
@@ -54,6 +59,26 @@ pub fn resume() {
   speaker.wake()
 }
 
+// Any last words that haven't been said yet go straight onto the tape.
+pub fn begin_replay() {
+  if @phase != :ended { return }
+  while @is_running { advance() }
+  speaker.send(:stop)
+  @phase = :replaying
+  show_tick(0)
+}
+
+pub fn show_tick(tick: Int) {
+  if @phase == :replaying { @call = @tape[tick.clamp(0, @tape.size - 1)] }
+}
+
+pub fn end_replay() {
+  if @phase != :replaying { return }
+  show_tick(@tape.size - 1)
+  speaker.send(:stop)
+  @phase = :ended
+}
+
 // The call goes on after its ending, until the last words have been said.
 live is_running = @phase is :on_air | :ended and @caller.speech_in(@call) is not none
 
@@ -69,15 +94,20 @@ task run_call {
     // Rounding to the nearest tick gives one to a frame at 60 Hz, even if the frames jitter.
     while owed > tick_seconds / 2.0 and @is_running {
       owed -= tick_seconds
-      tick()
+      play_tick()
     }
   }
 }
 
-fn tick() {
-  @call.step(@caller.house, controls.steering_for(@call.body))
+fn play_tick() {
+  advance()
   speaker.send(:follow(cue_for(@caller, @call)))
   if @phase == :on_air and @call.ending is not none { wrap_up() }
+}
+
+fn advance() {
+  @call.step(@caller.house, controls.steering_for(@call.body))
+  @tape.push(@call)
 }
 
 fn wrap_up() {

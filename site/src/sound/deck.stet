@@ -2,7 +2,7 @@
 import ./airwaves { Sample }
 import ./cue { Cue }
 import ./limit { is_comfortable, limited }
-import ./signal { glide, sample_rate }
+import ./signal { glide, sample_rate, samples_a_tick }
 import ./synth { Synth }
 
 // If the cues stop coming, the sound fades after this long. So a page that hangs can't howl on.
@@ -11,10 +11,19 @@ const samples_a_cue_lasts = sample_rate / 4
 // An echo that's all on one side nearly doubles that side, so this leaves room for it.
 const headroom = 0.6
 
-pub type Order = set_volume(F64) | new_call | follow(Cue) | stop
+pub type Order =
+  | set_volume(F64)
+  | new_call
+  | follow(Cue)
+  | load_tape(List<F32>)
+  | play_tape(from_tick: Int)
+  | stop
 
 pub type Deck {
   synth: Synth = Synth(),
+  tape: List<F32> = [],
+  // The next sample of the tape, or none while the call is live.
+  playhead: Int? = none,
   samples_left: Int = 0,
   volume: F64 = 0.0,
   fader: F64 = 0.0,
@@ -34,7 +43,13 @@ pub fn Deck.obey(edit self, take order: Order) {
     :new_call => @synth = Synth()
     :follow(cue) => {
       @synth.follow(cue)
+      @playhead = none
       @samples_left = samples_a_cue_lasts
+    }
+    :load_tape(tape) => @tape = tape
+    :play_tape(from_tick) => {
+      @playhead = from_tick * samples_a_tick
+      @samples_left = @tape.size - from_tick * samples_a_tick
     }
     :stop => @samples_left = 0
   }
@@ -70,5 +85,12 @@ fn Deck.next_sample(edit self) -> Sample {
   if not is_playing and @fader < 1e-4 { return Sample {} }
   glide(edit @fader, if is_playing { @volume } else { 0.0 }, 0.01)
   if is_playing { @samples_left -= 1 }
-  @synth.next() * (@fader * headroom)
+  @next_from_source() * (@fader * headroom)
+}
+
+// The fade runs a little past the end of the tape, where there's silence.
+fn Deck.next_from_source(edit self) -> Sample {
+  position = @playhead else return @synth.next()
+  @playhead = position + 1
+  Sample { on_air: F64(@tape.get(position) else 0.0) }
 }

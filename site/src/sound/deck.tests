@@ -1,5 +1,9 @@
+import ../callers/doris { doris }
+import ../callers/robot
 import ./airwaves { Pickup }
+import ./cue { cue_for }
 import ./ear { loudness, purity }
+import ./synth { record }
 
 const howl = Cue { mouth: :ah, pickups: [Pickup { gain: 1.5, pan: 0.8 }], swell: 1.0 }
 
@@ -59,4 +63,30 @@ test "it falls silent when it's told to stop, or soon after the cues do" {
   stopped.obey(:stop)
   expect loudness(output(edit stopped, 6000).0[4800..]) == 0.0
   expect loudness(output(edit starved, 24_000).0[14_400..]) == 0.0
+}
+
+test "the tape is the live call, sample for sample, but in mono" {
+  set_time_limit(120s)
+  cues = robot.play(doris.house)[..180].map(call => cue_for(doris, call))
+  var live_deck = Deck(24_000.0), tape_deck = Deck(24_000.0)
+  live_deck.obey(:set_volume(1.0))
+  tape_deck.obey(:set_volume(1.0))
+  tape_deck.obey(:load_tape(record(cues)))
+  tape_deck.obey(:play_tape(0))
+  for cue in cues {
+    live_deck.obey(:follow(cue))
+    (left, right) = output(edit live_deck, samples_a_tick)
+    (taped_left, taped_right) = output(edit tape_deck, samples_a_tick)
+    expect taped_left == taped_right
+    for i, sample in taped_left { expect (sample - (left[i] + right[i]) / 2.0).abs() < 1e-6 }
+  }
+}
+
+test "the tape plays from the tick that's asked for, and a new call takes over from it" {
+  var deck = playing(Cue {}, rate: 24_000)
+  deck.obey(:load_tape(List.filled_by(4000, i => F32(i / 400) / 10.0)))
+  deck.obey(:play_tape(5))
+  expect output(edit deck, 400).0[200].is_near(0.5 * headroom * 0.3, 1e-4)
+  deck.obey(:follow(Cue {}))
+  expect output(edit deck, 400).0[200] == 0.0
 }

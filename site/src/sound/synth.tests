@@ -7,7 +7,7 @@ import ./cue { cue_for }
 import ./ear { loudness, purity }
 import ./signal { sample_rate }
 
-pub fn standing_at(start: Vector, seconds: Int) -> List<Cue> {
+fn standing_at(start: Vector, seconds: Int) -> List<Cue> {
   house = House { ..doris.house, start }
   var call = Call(house)
   List.filled_by(seconds * 60, _ => {

@@ -2,6 +2,7 @@
 import icons { Icon }
 import ../callers/lineup { callers }
 import ../game
+import ../replay
 import ../rules/call { Outcome }
 import ../rules/caller { Star }
 import ../rules/ticks { clock }
@@ -55,6 +56,9 @@ pub view ResultCard(outcome: Outcome) {
           <Icon name={icons.phone_forwarded}/>"Next caller"
         </button>
       }
+      <button on.click={replay.open()}>
+        <Icon name={icons.cassette_tape}/>"Hear the broadcast"
+      </button>
       <button class.primary={not has_next} autofocus={not has_next} on.click={game.take_call()}>
         <Icon name={icons.rotate_ccw}/>"Try again"
       </button>

@@ -1,0 +1,60 @@
+// Plays back a finished call as it went out on the air.
+import worker
+import ./game
+import ./rules/ticks { ticks_a_second }
+import ./sound/cue { cue_for }
+import ./sound/synth { record }
+import ./speaker
+
+// This is none until the sound is ready.
+pub var recording: List<F32>? = none
+pub var is_rolling = false
+
+// The tape starts afresh from each jump.
+var jumps = 0
+
+live is_open = game.phase == :replaying
+pub live last_tick = game.tape.size - 1
+
+pub fn open() {
+  @recording = none
+  @is_rolling = true
+  speaker.wake()
+  game.begin_replay()
+}
+
+pub fn play_or_pause() {
+  if game.call.tick == @last_tick { game.show_tick(0) }
+  @is_rolling = not @is_rolling
+  if @is_rolling { speaker.wake() } else { speaker.send(:stop) }
+}
+
+pub fn jump_to(tick: Int) {
+  game.show_tick(tick)
+  @jumps += 1
+}
+
+task make_recording {
+  run while @is_open
+
+  cues = game.tape[1..].map(call => cue_for(game.caller, call))
+  samples = (await worker.run(() => record(cues))) else record(cues)
+  speaker.send(:load_tape(samples))
+  @recording = samples
+}
+
+// The picture keeps to the clock, however few frames there are, since the sound does.
+task roll {
+  run while @is_open and @is_rolling and @recording is not none
+  restart on @jumps
+
+  first_tick = game.call.tick
+  started = await Window.next_frame()
+  speaker.send(:play_tape(first_tick))
+  while game.call.tick < @last_tick {
+    seconds = ((await Window.next_frame()) - started) / 1000.0
+    game.show_tick(first_tick + (seconds * F64(ticks_a_second)).round().to_int_clamped())
+  }
+
+  @is_rolling = false
+}

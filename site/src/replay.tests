@@ -1,0 +1,70 @@
+import test_tabs { BrowserTab, becomes_true, css, wait }
+import ./playing { her_position, lead_through, loiter_by_radio, numbers_in, on_air, winning_route }
+import ./rules/geometry { point }
+
+with test_tabs
+
+fn open_replay(tab: BrowserTab) {
+  tab.click("Hear the broadcast")
+  expect becomes_true(1s, () => tab.count(css(".waveform")) == 1)
+}
+
+fn replay_of_a_howl() -> BrowserTab {
+  tab = on_air()
+  loiter_by_radio(tab)
+  expect becomes_true(20s, () => tab.is_visible("The host hung up"))
+  tab.pointer_up()
+  open_replay(tab)
+  tab
+}
+
+test "the replay shows the call from the start, and can be paused, wound on and left" {
+  set_time_limit(120s)
+  tab = on_air()
+  lead_through(tab, winning_route)
+  result = tab.texts(css(".notice p"))
+  open_replay(tab)
+  expect tab.count(css(".radio.playing")) == 3 and tab.count(css(".switched")) == 3
+  wait(2500ms)
+  tab.click("Pause")
+  paused_at = her_position(tab)
+  wait(1s)
+  expect her_position(tab) == paused_at and tab.count(css(".radio.playing")) == 2
+
+  // The last words are on the tape, though the replay began before they'd been said.
+  tab.press_in("Position", "end")
+  expect tab.count(css(".radio.playing")) == 0
+  tab.press("left")
+  expect tab.texts(css(".caption p")) == ["I think they've heard you, Doris."]
+  tab.type("Position", "0")
+  expect her_position(tab) == point(400.0, 740.0)
+  tab.click("Done")
+  expect tab.texts(css(".notice p")) == result and tab.count(css(".earned")) == 3
+}
+
+test "a lost call's waveform starts small and fills the strip with its howl" {
+  set_time_limit(120s)
+  tab = replay_of_a_howl()
+  heights = numbers_in(tab.attribute(css(".waveform"), "d") else "")
+  expect heights.size == 150 and tab.count(css(".switched")) == 0
+  expect heights[..5].all(it => it < 0.6) and heights[70..100].all(it => it == 0.9)
+}
+
+test "the tape stops at its end, and then plays again from the top" {
+  set_time_limit(120s)
+  tab = replay_of_a_howl()
+  tab.press_in("Position", "end")
+  wait(500ms)
+  tab.click("Play")
+  wait(1s)
+  expect tab.value("Position").to_int() is some(50..=60)
+}
+
+test "changing lines during a replay leaves the new call alone" {
+  set_time_limit(120s)
+  tab = replay_of_a_howl()
+  tab.click("Marge Line 2")
+  wait(1s)
+  expect tab.texts(css(".lamp, .time dd")) == ["Stand by", "0.0 s"]
+  expect tab.count(css(".radio.playing")) == 4
+}

@@ -1,0 +1,66 @@
+// The replay's controls, with a picture of the sound to scrub through.
+import icons { Icon }
+import ../game
+import ../replay
+import ../rules/ticks { clock }
+
+const bars = 150
+
+pub view TapePlayer() {
+  <section aria-label="Replay">
+    <button
+      class="primary icon"
+      autofocus
+      aria-label={if replay.is_rolling { "Pause" } else { "Play" }}
+      on.click={replay.play_or_pause()}
+    >
+      <Icon name={if replay.is_rolling { icons.pause } else { icons.play }}/>
+    </button>
+    <div class="strip">
+      if replay.recording is some(samples) {
+        <Waveform samples={samples}/>
+      } else {
+        <p>"Rewinding the tape…"</p>
+      }
+      <div
+        class="to-come"
+        style.left="{F64(game.call.tick) * 100.0 / F64(replay.last_tick)}%"
+      ></div>
+      <input
+        type="range"
+        aria-label="Position"
+        aria-valuetext={clock(game.call.tick)}
+        min="0"
+        max={replay.last_tick}
+        value={game.call.tick}
+        on.input={replay.jump_to(value)}
+      />
+    </div>
+    <button on.click={game.end_replay()}>"Done"</button>
+  </section>
+}
+
+// A green line marks where each radio went off.
+view Waveform(samples: [F32]) {
+  live outline = outline_of(samples)
+  live switched_at = game.tape[replay.last_tick].switches.off_at.filter_map(tick => tick)
+
+  <svg viewBox="0 -1 {bars} 2" preserveAspectRatio="none" aria-hidden="true">
+    <path class="waveform" d={@outline}/>
+    for index, tick in @switched_at key index {
+      <path class="switched" d="M {F64(tick * bars) / F64(replay.last_tick)} -1 v2"/>
+    }
+  </svg>
+}
+
+// Each bar is as tall as the loudest sample in its part of the call.
+fn outline_of(samples: [F32]) -> Text {
+  var outline = ""
+  for bar in 0..bars {
+    part = samples[samples.size * bar / bars..samples.size * (bar + 1) / bars]
+    height = F64(part.map(sample => sample.abs()).max() else 0.0).to_fixed(2)
+    outline.add("M{bar}.5-{height}V {height} ")
+  }
+
+  outline
+}
