@@ -1,9 +1,11 @@
 // Plays back a finished call as it went out on the air.
+import browser
 import worker
 import ./game
 import ./rules/ticks { ticks_a_second }
 import ./sound/cue { cue_for }
 import ./sound/synth { record }
+import ./sound/wav
 import ./speaker
 
 // This is none until the sound is ready.
@@ -32,6 +34,12 @@ pub fn play_or_pause() {
 pub fn jump_to(tick: Int) {
   game.show_tick(tick)
   @jumps += 1
+}
+
+pub fn save() {
+  samples = @recording else return
+  name = "{game.caller.name} on the air.wav"
+  Files.download(File([Uint8Array(wav.encode(samples))], name, type: "audio/wav"))
 }
 
 task make_recording {

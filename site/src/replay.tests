@@ -68,3 +68,13 @@ test "changing lines during a replay leaves the new call alone" {
   expect tab.texts(css(".lamp, .time dd")) == ["Stand by", "0.0 s"]
   expect tab.count(css(".radio.playing")) == 4
 }
+
+test "the saved file has every tick of the call" {
+  set_time_limit(120s)
+  tab = replay_of_a_howl()
+  ticks = tab.attribute("Position", "max")?.to_int() else 0
+  tab.click("Save")
+  expect becomes_true(1s, () => tab.downloads().size == 1)
+  file = tab.downloads()[0]
+  expect file.name == "Doris on the air.wav" and file.body.size == 44 + ticks * 400 * 2
+}

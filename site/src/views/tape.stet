@@ -36,6 +36,9 @@ pub view TapePlayer() {
         on.input={replay.jump_to(value)}
       />
     </div>
+    <button disabled={replay.recording is none} on.click={replay.save()}>
+      <Icon name={icons.download}/>"Save"
+    </button>
     <button on.click={game.end_replay()}>"Done"</button>
   </section>
 }
