@@ -33,7 +33,7 @@ body, .studio { background: var(--night); color: var(--cream); }
 .volume { display: flex; align-items: center; gap: 0.4rem; }
 .volume input { width: 5.5rem; min-width: 0; }
 .alert { grid-column: 1 / -1; }
-.scene { position: relative; }
+.scene { position: relative; outline: none; }
 .desk { display: flex; flex-wrap: wrap; align-items: center; gap: 0.25rem 1rem; min-height: 7rem; padding-inline: 2.8%; }
 .desk > :first-child { flex: 1; }
 

@@ -1,37 +1,25 @@
 import icons { Icon }
 import widgets/tabs
+import ./commands
 import ./controls
 import ./game
 import ./speaker
 import ./views/cards { PauseCard, ResultCard }
 import ./views/desk { Caption, Introduction }
 import ./views/dials { Dials }
+import ./views/help { Help }
+import ./views/masthead { Masthead }
 import ./views/stage { Stage }
-import ./views/switchboard { Switchboard }
 import ./views/tape { TapePlayer }
 
 view Page() {
   <div
     class="studio dark"
-    on.keydown={if game.phase is :on_air | :ended { controls.hold_key(event) }}
+    on.keydown={commands.press_key(event)}
     on.keyup={controls.release_key(event)}
   >
-    <header class="masthead">
-      <h1>"Turn Your Radio Down"</h1>
-      <Switchboard/>
-      <label class="volume">
-        <Icon name={if speaker.volume == 0 { icons.volume_x } else { icons.volume_2 }}/>
-        <input
-          type="range"
-          aria-label="Volume"
-          min="0"
-          max="100"
-          step="5"
-          value={speaker.volume}
-          on.input={speaker.set_volume(value)}
-        />
-      </label>
-    </header>
+    <Masthead/>
+    if commands.is_help_open { <Help/> }
     if speaker.is_unavailable {
       <p class="alert warning">
         "This browser can't make the sound here, which needs https. You can still play by eye."
@@ -48,7 +36,14 @@ view Page() {
 }
 
 view Scene() {
-  <div class="scene">
+  // If the switchboard kept the focus, it would take the arrow keys for itself.
+  task take_focus {
+    run while game.phase == :on_air
+
+    Window.focus("scene")
+  }
+
+  <div id="scene" class="scene" tabindex="-1">
     <Stage caller={game.caller} call={game.call} outfit={game.line}/>
     if game.phase == :paused { <PauseCard/> }
     if game.phase == :ended and game.call.ending is some(ending) {

@@ -1,0 +1,34 @@
+// The keyboard's shortcuts, and the help that lists them.
+import widgets/shortcuts
+import ./controls
+import ./game
+
+pub type Command = hold | start_over | help
+
+pub const all: List<shortcuts.Command<Command>> = [
+  shortcuts.Command { id: Command.hold, label: "Put her on hold, or back on the air", keys: "p" },
+  shortcuts.Command { id: Command.start_over, label: "Start the call over", keys: "r" },
+  shortcuts.Command { id: Command.help, label: "Show this help", keys: "?" },
+]
+
+var listener = shortcuts.Listener()
+pub var is_help_open = false
+
+pub fn press_key(event: KeyEvent) {
+  if game.phase is :on_air | :ended { controls.hold_key(event) }
+  if event.repeat { return }
+  match @listener.press(event, all) {
+    some(:hold) => if game.phase == :paused { game.resume() } else { game.pause() }
+    some(:start_over) => if game.phase != :waiting { game.take_call() }
+    some(:help) => open_help()
+    none => return
+  }
+}
+
+pub fn open_help() {
+  game.pause()
+  controls.release_all()
+  @is_help_open = true
+}
+
+pub fn close_help() { @is_help_open = false }
