@@ -15,6 +15,11 @@
 }
 
 body, .studio { background: var(--night); color: var(--cream); }
+h1, h2, p { margin: 0; }
+h1, h2 { font-family: var(--font-heading); }
+dialog { background: var(--panel); color: var(--cream); }
+main button:not(.primary) { background: #2c434f; }
+main button:not(.primary):hover { background: #385361; }
 
 /* The house is as wide as it can be while the desk under it stays in the window. */
 .studio {
@@ -27,21 +32,25 @@ body, .studio { background: var(--night); color: var(--cream); }
   outline: none;
 }
 
-.masthead { grid-column: 1 / -1; display: flex; flex-wrap: wrap; align-items: center; gap: 0.5rem 1.5rem; padding-left: 1.6rem; }
-.masthead h1 { margin-right: auto; font-size: 1.9rem; font-style: italic; text-shadow: 0.12em 0 #e8432e99, 0.24em 0 #e8432e40; }
+.masthead { grid-column: 1 / -1; display: flex; flex-wrap: wrap; align-items: center; gap: 0.5rem 1rem; padding-left: 1.6rem; }
+.masthead h1 { margin-right: auto; font-size: 1.9rem; font-style: italic; letter-spacing: 0.01em; text-shadow: 0.07em 0.07em #e8432ecc, 0.14em 0.14em #e8432e4d; }
 [role="tabpanel"] { margin: 0; padding: 0; outline: none; }
 .volume { display: flex; align-items: center; gap: 0.4rem; }
 .volume input { width: 5.5rem; min-width: 0; }
 .alert { grid-column: 1 / -1; }
-.scene { position: relative; outline: none; }
+.scene { position: relative; overflow: clip; outline: none; }
 .desk { display: flex; flex-wrap: wrap; align-items: center; gap: 0.25rem 1rem; min-height: 7rem; padding-inline: 2.8%; }
 .desk > :first-child { flex: 1; }
 
-h1, h2, p { margin: 0; }
-h1, h2 { font-family: var(--font-heading); }
-
 @media (max-width: 760px) {
   .studio { grid-template-columns: minmax(0, 1fr); align-content: start; padding-inline: 0; }
-  .masthead { padding-inline: 0.75rem; }
-  .masthead h1 { font-size: 1.35rem; }
+  .masthead { gap: 0.4rem; padding-inline: 0.75rem; }
+  .masthead h1 { font-size: 1.15rem; }
+  .volume input { width: 4rem; }
+  .desk { margin-bottom: 0.75rem; }
+}
+
+@media (max-height: 560px) {
+  .masthead { gap: 0.5rem; }
+  .masthead h1 { font-size: 1.15rem; }
 }

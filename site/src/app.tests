@@ -52,3 +52,16 @@ test "the volume is remembered" {
   tab.reload()
   expect tab.value("Volume") == "35"
 }
+
+test "on a phone nothing spills sideways, and the view follows her" {
+  set_time_limit(120s)
+  tab = open_tab("/")
+  tab.resize(360, 740)
+  tab.set_frame_rate(12)
+  tab.click("Take the call")
+  tab.key_down("right")
+  wait(3s)
+  her = tab.bounding_box(css(".figure .hair"))
+  expect her_position(tab).x > 1100.0 and 0.0 < her.x and her.x + her.width < 360.0
+  expect not tab.overflows_horizontally(css("html"))
+}

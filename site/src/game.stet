@@ -16,7 +16,7 @@ pub table Phase | lamp: Str {
   waiting       | "Stand by"
   on_air        | "On air"
   paused        | "On hold"
-  ended         | "Wrapping up"
+  ended         | "Call over"
   replaying     | "Replay"
 }
 

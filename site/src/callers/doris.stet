@@ -6,7 +6,7 @@ import ../rules/script { Script }
 
 pub const doris = Caller {
   name: "Doris",
-  tip: "Slide over a radio's glowing switch to turn it off. Socks have no brakes, but rugs grip.",
+  tip: "Slide her over every green switch before her echo becomes a howl. Socks have no brakes!",
   pitch: 235.0,
   par_seconds: 15,
   house: bungalow,

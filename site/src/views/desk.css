@@ -6,6 +6,7 @@
 .with-touch { display: none; }
 
 @media (pointer: coarse) {
+  .introduction button { flex-grow: 1; }
   .with-keys { display: none; }
   .with-touch { display: block; }
 }

@@ -7,6 +7,11 @@ pub view Figure(body: Body, outfit: Int, is_talking: Bool, alarm: F64) {
   stride = 9.0 + body.velocity.length() / 30.0
 
   <g class="figure outfit-{outfit}" transform="translate({body.position.x} {body.position.y})">
+    <radialGradient id="spotlight">
+      <stop offset="0.5" stop-color="#fff6dc" stop-opacity="0.6"/>
+      <stop offset="1" stop-color="#fff6dc" stop-opacity="0"/>
+    </radialGradient>
+    <circle cy="-16" r="92" fill="url(#spotlight)" stroke="none"/>
     <ellipse class="shadow" cy="36" rx="36" ry="12"/>
     <g transform="rotate({lean} 0 20)">
       <Sock reach={stride}/>

@@ -13,7 +13,7 @@
 .symbol { stroke-width: 4; opacity: 0.4; }
 .halo { fill: var(--go); stroke: none; opacity: 0; }
 
-.playing .case { fill: var(--hot); }
+.playing .case { fill: #b3261a; stroke: #fff1cf; stroke-width: 4; }
 .playing .cloth { fill: #fff1cf; }
 .playing .dial { fill: #ffd24d; }
 .playing .switch { fill: var(--go); opacity: 1; }

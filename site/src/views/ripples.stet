@@ -61,5 +61,5 @@ fn paint(pen: CanvasRenderingContext2D, field: Field, boost: F64, seconds: F64) 
 
 fn dot_radius(reading: Reading, boost: F64, seconds: F64) -> F64 {
   wave = ((reading.distance / wavelength - seconds * waves_a_second).floor_mod(1.0) * tau).sin()
-  min(reading.gain * boost, 2.0).pow(0.65) * (5.0 + 2.0 * wave)
+  (0.2 + min(reading.gain * boost, 1.6)) * (3.6 + 1.7 * wave)
 }

@@ -1,2 +1,11 @@
 .plan { position: relative; aspect-ratio: 1500 / 950; user-select: none; touch-action: none; }
 .plan > :global(*) { position: absolute; inset: 0; width: 100%; height: 100%; will-change: transform; }
+.howl { background: radial-gradient(closest-side, transparent 55%, #ff2f5590 140%); clip-path: inset(4.4% 2.8%); pointer-events: none; }
+
+/* This changes on every frame, so the shapes inside mustn't have to be styled again. */
+@property --across { syntax: "<number>"; inherits: false; initial-value: 0; }
+
+/* A phone shows part of the house, and follows her across it. */
+@media (max-width: 560px) {
+  .plan { width: 160%; translate: clamp(-37.5%, 31.25% - var(--across) * 100%, 0%); }
+}

@@ -16,6 +16,7 @@ pub view Stage(caller: Caller, call: Call, outfit: Int) {
 
   <div
     class="plan"
+    style.--across={(call.body.position.x / plot_width).round_to(4)}
     on.pointerdown={controls.press_pointer(event)}
     on.pointermove={controls.move_pointer(event)}
     on.pointerup={controls.release_pointer(event)}
@@ -41,6 +42,7 @@ pub view Stage(caller: Caller, call: Call, outfit: Int) {
         alarm={call.feedback.swell()}
       />
     </svg>
+    <div class="howl" style.opacity={call.feedback.swell().powi(5).round_to(2)}></div>
   </div>
 }
 
