@@ -11,8 +11,8 @@ test "the first screen shows Doris at home, with every radio playing" {
 
 test "the captions give the host's greeting, and then her reply" {
   tab = on_air()
-  wait(3300ms)
-  expect tab.texts(css(".caption p")) == ["Doris, you're on the air. Turn your radio down!"]
+  wait(2100ms)
+  expect tab.texts(css(".caption p")) == ["Doris, turn your radio down!"]
   wait(2400ms)
   expect tab.texts(css(".caption p")) == ["Hello? Am I on? Oh, is that me?"]
 }

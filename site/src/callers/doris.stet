@@ -14,7 +14,7 @@ pub const doris = Caller {
 }
 
 const words = Script {
-  greeting: "Doris, you're on the air. Turn your radio down!",
+  greeting: "Doris, turn your radio down!",
   ramble: [
     "Hello? Am I on? Oh, is that me?",
     "I do sound like my sister.",

@@ -14,7 +14,7 @@ pub const hattie = Caller {
 }
 
 const words = Script {
-  greeting: "Hattie, you're on. How many radios is that?",
+  greeting: "Hattie, how many radios?",
   ramble: [
     "They aren't mine. I take in lodgers.",
     "I told them all I'd be on tonight.",

@@ -14,7 +14,7 @@ pub const marge = Caller {
 }
 
 const words = Script {
-  greeting: "Marge, go ahead. Is that your radio I hear?",
+  greeting: "Marge, is that a radio?",
   ramble: [
     "What radio? Oh, those. They're for the cat.",
     "He likes the shipping forecast.",

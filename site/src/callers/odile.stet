@@ -14,7 +14,7 @@ pub const odile = Caller {
 }
 
 const words = Script {
-  greeting: "Madame Odile, an honor. But please, the radio!",
+  greeting: "Madame Odile, the radio!",
   ramble: [
     "What a voice! Who is she? Oh, naturally.",
     "At last, a chorus that can keep up.",
@@ -44,16 +44,16 @@ const salon = House {
     piece(:piano, rect(860.0, 380.0, 1060.0, 560.0)),
     piece(:sofa, rect(1100.0, 680.0, 1190.0, 892.0), facing: :east),
     piece(:bookcase, rect(1040.0, 58.0, 1092.0, 240.0), facing: :west),
-    piece(:armchair, rect(620.0, 470.0, 712.0, 562.0), facing: :east),
+    piece(:sofa, rect(600.0, 440.0, 856.0, 532.0)),
     piece(:plant, rect(438.0, 68.0, 504.0, 134.0)),
     piece(:plant, rect(1366.0, 440.0, 1436.0, 510.0)),
   ],
   rugs: [rect(690.0, 630.0, 1000.0, 770.0), rect(1130.0, 160.0, 1320.0, 300.0)],
   radios: [
     radio("Bathroom", :transistor, point(290.0, 105.0), point(270.0, 240.0)),
-    radio("Mantel", :cathedral, point(780.0, 112.0), point(800.0, 250.0)),
+    radio("Prompter", :transistor, point(590.0, 105.0), point(670.0, 260.0)),
+    radio("Mantel", :transistor, point(930.0, 105.0), point(890.0, 260.0)),
     radio("Stage left", :radiogram, point(1380.0, 105.0), point(1260.0, 230.0)),
     radio("Stage right", :cathedral, point(1380.0, 845.0), point(1290.0, 720.0)),
-    radio("Footlight", :transistor, point(960.0, 858.0), point(860.0, 700.0)),
   ],
 }

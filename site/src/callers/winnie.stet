@@ -14,7 +14,7 @@ pub const winnie = Caller {
 }
 
 const words = Script {
-  greeting: "Winnie, from the, oh no. From the radio shop.",
+  greeting: "Oh no. It's the radio shop.",
   ramble: [
     "Evening! Just testing the stock.",
     "Hear that warmth? That's walnut, that is.",
