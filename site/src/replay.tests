@@ -47,7 +47,8 @@ test "a lost call's waveform starts small and fills the strip with its howl" {
   tab = replay_of_a_howl()
   heights = numbers_in(tab.attribute(css(".waveform"), "d") else "")
   expect heights.size == 150 and tab.count(css(".switched")) == 0
-  expect heights[..5].all(it => it < 0.6) and heights[70..100].all(it => it == 0.9)
+  expect heights[..5].all(it => it < 0.6) and heights[70..100].all(it => 0.75 < it <= 1.0)
+  expect (heights[70..100].sum() / 30.0).is_near(0.9, 0.01)
 }
 
 test "the tape stops at its end, and then plays again from the top" {

@@ -9,7 +9,7 @@ var audio: AudioContext? = none
 var orders = List<Order>()
 pub var is_unavailable = false
 
-live saved_volume = storage.slot("volume", 70)
+live saved_volume = storage.slot("volume", 80)
 pub live volume = @saved_volume.value.clamp(0, 100)
 
 pub fn set_volume(percent: Int) { @saved_volume.set(percent) }

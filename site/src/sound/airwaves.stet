@@ -1,6 +1,6 @@
 // The feedback loop itself. Every radio plays what went out on the air a moment ago, and what
 // reaches the phone goes out again.
-import math { tau }
+import math
 import ./signal { Oscillator, Resonator, glide, sample_rate }
 
 // The radios' speakers favor this pitch, so it's the one that's left after many times round.
@@ -27,6 +27,8 @@ pub type Airwaves {
   peak: F64 = 0.0,
   ringing: F64 = 0.0,
   whistle: Oscillator = Oscillator {},
+  squeal: Oscillator = Oscillator {},
+  waver: Oscillator = Oscillator {},
   cabinet: Resonator = Resonator {},
   cone: Resonator = Resonator {},
 }
@@ -64,10 +66,12 @@ fn Airwaves.echoes(edit self, pickups: [Pickup]) -> Sample {
 }
 
 // A loop this slow would take many seconds to become a pure tone. So a little of the tone is fed in
-// as the meter nears its top, and the ear and the meter agree about when it's a howl.
+// as the meter nears its top, and the ear and the meter agree about when it's a howl. A wavering
+// squeal on top keeps it from sounding like a test tone.
 fn Airwaves.ring(edit self, swell: F64) -> F64 {
   glide(edit @ringing, swell.powi(7), 0.05)
-  (@whistle.next(howl_hertz) * tau).sin() * @ringing * 0.6
+  squeal_hertz = howl_hertz * (1.52 + 0.02 * @waver.sine(5.0))
+  (0.6 * @whistle.sine(howl_hertz) + 0.25 * @squeal.sine(squeal_hertz)) * @ringing
 }
 
 fn Airwaves.compression(edit self, level: F64) -> F64 {

@@ -5,7 +5,7 @@ import ./signal { Noise }
 fn after_beep(pickups: [Pickup], seconds: Int) -> List<Sample> {
   var airwaves = Airwaves(), tone = Oscillator {}
   List.filled_by(seconds * sample_rate, index => {
-    beep = if index < 1200 { 0.1 * (tone.next(howl_hertz) * tau).sin() } else { 0.0 }
+    beep = if index < 1200 { 0.1 * tone.sine(howl_hertz) } else { 0.0 }
     airwaves.next(beep, pickups, 0.0)
   })
 }

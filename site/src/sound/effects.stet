@@ -18,7 +18,7 @@ pub fn Effect.notes(self) -> List<Note> {
       Note { hertz: 2300.0, level: 0.3, decay: 0.004 },
       Note {
         hertz: pentatonic[(count - 1) % pentatonic.size],
-        level: 0.22,
+        level: 0.35,
         decay: 0.12,
         age: -0.04,
       },
@@ -29,13 +29,13 @@ pub fn Effect.notes(self) -> List<Note> {
 }
 
 fn bump(speed: F64, pitches: [F64], decay: F64) -> List<Note> {
-  pitches.map(hertz => Note { hertz, level: min(speed / 1200.0, 0.25), decay })
+  pitches.map(hertz => Note { hertz, level: min(speed / 800.0, 0.35), decay })
 }
 
 fn arpeggio(pitches: [F64], gap: F64) -> List<Note> {
   List.filled_by(pitches.size, i => Note {
     hertz: pitches[i],
-    level: 0.12,
+    level: 0.18,
     decay: 0.2,
     age: -gap * F64(i + 1),
   })

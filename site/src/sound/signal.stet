@@ -1,5 +1,5 @@
 // The small parts that every sound is built from.
-import math { pi }
+import math { pi, tau }
 import ../rules/ticks { ticks_a_second }
 
 // All sound is made at this rate, whatever the device's is.
@@ -20,6 +20,8 @@ pub fn Oscillator.next(edit self, hertz: F64) -> F64 {
   @phase -= @phase.floor()
   @phase
 }
+
+pub fn Oscillator.sine(edit self, hertz: F64) -> F64 { (@next(hertz) * tau).sin() }
 
 // The same hiss every time, so that a call always replays the same way.
 pub data Noise { state: u32 = 1 }

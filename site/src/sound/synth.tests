@@ -20,12 +20,16 @@ fn second(samples: [F32], index: Int) -> List<F64> {
   samples[index * sample_rate..(index + 1) * sample_rate].map(it => F64(it))
 }
 
-test "beside a radio, speech swells into a howl, which stops when she's cut off" {
+test "beside a radio, speech swells by under 9 dB into a howl, until she's cut off" {
   set_time_limit(120s)
   samples = record(standing_at(point(370.0, 100.0), 10))
   expect purity(second(samples, 0), 800.0) < 0.1
   expect purity(second(samples, 5), 800.0) > 0.8
   expect loudness(second(samples, 5)) > 2.0 * loudness(second(samples, 0))
+  for index in 1..10 {
+    expect loudness(second(samples, index)) < 2.8 * loudness(second(samples, 0))
+  }
+
   expect purity(second(samples, 9), 800.0) < 0.1
 }
 

@@ -1,5 +1,4 @@
 // A babbling voice. It's a buzz and a hiss, shaped by a mouth that moves from letter to letter.
-import math { tau }
 import ../rules/script { Speech }
 import ./signal { Noise, Oscillator, Resonator, glide }
 
@@ -64,7 +63,7 @@ pub fn Voice.next(edit self, mouth: Mouth, pitch: F64) -> F64 {
   glide(edit @high, mouth.high, 0.02)
   glide(edit @buzz, mouth.buzz, 0.014)
   glide(edit @hiss, mouth.hiss, 0.008)
-  wobble = 1.0 + 0.015 * (@quaver.next(6.0) * tau).sin()
+  wobble = 1.0 + 0.015 * @quaver.sine(6.0)
   buzz = pulse(@cords.next(@pitch * wobble)) * @buzz
   @throat.filter(buzz, @low, 4.0)
     + @tongue.filter(buzz, @high, 7.0) * 1.5

@@ -1,8 +1,10 @@
 // The replay's controls, with a picture of the sound to scrub through.
 import icons { Icon }
+import math
 import ../game
 import ../replay
 import ../rules/ticks { clock }
+import ../sound/synth { loudest }
 
 const bars = 150
 
@@ -56,12 +58,13 @@ view Waveform(samples: [F32]) {
   </svg>
 }
 
-// Each bar is as tall as the loudest sample in its part of the call.
+// Each bar is as tall as its part of the call is loud.
 fn outline_of(samples: [F32]) -> Text {
   var outline = ""
   for bar in 0..bars {
     part = samples[samples.size * bar / bars..samples.size * (bar + 1) / bars]
-    height = F64(part.map(sample => sample.abs()).max() else 0.0).to_fixed(2)
+    power = F64(math.dot(part, part)) / F64(part.size)
+    height = (0.9 * power.sqrt() / loudest).to_fixed(2)
     outline.add("M{bar}.5-{height}V {height} ")
   }
 
