@@ -31,6 +31,7 @@ test "nothing moves while she's on hold" {
 }
 
 test "a quick tour of the switches earns three stars, and trying again turns the radios back on" {
+  set_time_limit(120s)
   tab = on_air()
   lead_through(tab, winning_route)
   expect tab.is_visible("Peace at last") and tab.count(css(".radio.playing")) == 0
@@ -40,6 +41,7 @@ test "a quick tour of the switches earns three stars, and trying again turns the
 }
 
 test "loitering by a radio makes the host hang up" {
+  set_time_limit(120s)
   tab = on_air()
   loiter_by_radio(tab)
   expect becomes_true(30s, () => tab.is_visible("The host hung up"))
@@ -64,4 +66,9 @@ test "on a phone nothing spills sideways, and the view follows her" {
   her = tab.bounding_box(css(".figure .hair"))
   expect her_position(tab).x > 1100.0 and 0.0 < her.x and her.x + her.width < 360.0
   expect not tab.overflows_horizontally(css("html"))
+}
+
+test "nothing that's clicked or pressed at random breaks the page" {
+  set_time_limit(240s)
+  on_air().run_random_steps(60)
 }

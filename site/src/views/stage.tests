@@ -32,3 +32,18 @@ test "switching a radio off turns the red dots near it pale, and its ray goes" {
   wait(1s)
   expect dot_at(tab, 260.0, 169.0) == (201, 167, 255) and tab.count(css(".ray")) == 2
 }
+
+test "bumping a door open swings it on the plan, and sends a ray through it" {
+  set_time_limit(120s)
+  tab = on_air()
+  kitchen_door = css(":nth-child(1 of .door)")
+  expect tab.attribute(kitchen_door, "x2") == "600"
+  lead_through(tab, [
+    (400.0, 480.0), (480.0, 290.0), (750.0, 290.0), (450.0, 290.0), (400.0, 640.0),
+  ])
+  expect (tab.attribute(kitchen_door, "x2")?.to_float() else 0.0) > 700.0
+
+  // The door has bounced back to half open. The bedside radio loses about 26 dB to the hall by way
+  // of the living room, and now 23 by the kitchen, where it lost 29.
+  expect ray(tab, 1) is some(points) and points.starts_with("1110,100 600,280 400,500 ")
+}
