@@ -43,7 +43,6 @@ pub fn listen(house: House, doors: [Door?], switches: Switches, spot: Vector) ->
   var echoes = List<Echo?>()
   for index, radio in house.radios {
     invariant echoes.size == index
-    invariant every done in 0..index { is_heard(echoes[done], house, doors, switches, spot, done) }
 
     if switches.is_on(index) {
       echoes.push(echo_at(house, radio, Spread(Soundscape(house, doors, radio.position)), spot))

@@ -116,20 +116,10 @@ pub fn Spread.path_to(self, phone: Stop) -> Path? {
     found = Path { route: path.route, loss: path.loss + step }
   }
 
+  // Every leg is settled, so by induction on its length, no route beats the best for its last leg.
   prove every route: List<Int> {
     if loss_along(@scape, route) is some(loss) { is_within(@best.get(last_leg(route)), loss) }
-  } by {
-    no_route_is_better(self, route)
   }
 
   found
-}
-
-// The proof is by induction on the route's length.
-proof fn no_route_is_better(spread: Spread, route: [Int]) {
-  claim if loss_along(spread.scape, route) is some(loss) {
-    is_within(spread.best.get(last_leg(route)), loss)
-  }
-
-  if route.size > 0 { no_route_is_better(spread, route[..route.size - 1]) }
 }

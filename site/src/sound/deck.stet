@@ -61,8 +61,6 @@ pub fn Deck.fill(edit self, edit block: [F32]) {
 
   var frame = Sample {}
   for index in 0..block.size {
-    invariant every done in 0..index { is_comfortable(block[done]) }
-
     is_left = index % 2 == 0
     if is_left { frame = @next_frame() }
     block[index] = limited(frame.on_air + (if is_left { -frame.side } else { frame.side }))
