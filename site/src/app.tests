@@ -72,3 +72,11 @@ test "nothing that's clicked or pressed at random breaks the page" {
   set_time_limit(240s)
   on_air().run_random_steps(60)
 }
+
+test "a slow win misses only the star for time" {
+  set_time_limit(120s)
+  tab = on_air()
+  wait(9s)
+  lead_through(tab, winning_route)
+  expect tab.texts(css(".earned")) == ["Every radio off", "Without a howl"]
+}

@@ -23,8 +23,14 @@ test "the replay shows the call from the start, and can be paused, wound on and 
   tab = on_air()
   lead_through(tab, winning_route)
   result = tab.texts(css(".notice p"))
+  first_off = numbers_in(tab.texts(css(".when"))[0])[0]
   open_replay(tab)
   expect tab.count(css(".radio.playing")) == 3 and tab.count(css(".switched")) == 3
+
+  // The strip is 150 wide, and the first line is where the kitchen radio's time falls along it.
+  line_x = numbers_in(tab.attribute(css(":nth-child(1 of .switched)"), "d") else "")[0]
+  seconds = (tab.attribute("Position", "max")?.to_float() else 0.0) / 60.0
+  expect (line_x / 150.0 * seconds).is_near(first_off, 0.1)
   wait(2500ms)
   tab.click("Pause")
   paused_at = her_position(tab)
@@ -78,4 +84,15 @@ test "the saved file has every tick of the call" {
   expect becomes_true(1s, () => tab.downloads().size == 1)
   file = tab.downloads()[0]
   expect file.name == "Doris on the air.wav" and file.body.size == 44 + ticks * 400 * 2
+}
+
+test "the longest call ends at the news, and can be replayed" {
+  set_time_limit(240s)
+  tab = on_air()
+  lead_through(tab, [(230.0, 820.0)])
+  wait(90s)
+  expect tab.is_visible("Bumped for the news") and tab.is_visible("0 of 3 radios off in 90.0 s")
+  open_replay(tab)
+  tab.type("Position", "2700")
+  expect tab.texts(css(".news dd")) == ["45 s"]
 }

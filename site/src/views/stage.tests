@@ -3,9 +3,11 @@ import ../playing { lead_through, on_air, winning_route }
 
 with test_tabs
 
-fn ray(tab: BrowserTab, radio: Int) -> Text? {
-  tab.attribute(css(":nth-child({radio + 1} of g:has(.ray)) .ray"), "points")
+fn ray_attribute(tab: BrowserTab, radio: Int, name: Str) -> Text? {
+  tab.attribute(css(":nth-child({radio + 1} of g:has(.ray)) .ray"), name)
 }
+
+fn ray(tab: BrowserTab, radio: Int) -> Text? { ray_attribute(tab, radio, "points") }
 
 test "each radio's ray runs through the doorways to the phone" {
   tab = open_tab("/")
@@ -46,4 +48,26 @@ test "bumping a door open swings it on the plan, and sends a ray through it" {
   // The door has bounced back to half open. The bedside radio loses about 26 dB to the hall by way
   // of the living room, and now 23 by the kitchen, where it lost 29.
   expect ray(tab, 1) is some(points) and points.starts_with("1110,100 600,280 400,500 ")
+}
+
+test "a louder echo has a thicker ray" {
+  tab = open_tab("/")
+  widths =
+    List.filled_by(3, radio => ray_attribute(tab, radio, "stroke-width")?.to_float() else 0.0)
+  expect widths[0] > widths[2] > widths[1]
+}
+
+test "the red dots spread as the engineer turns her up, and are redrawn for the next house" {
+  set_time_limit(120s)
+  tab = on_air()
+
+  // The gain is 0.88 at 3.5 m from the kitchen radio, and 20 seconds add a fifth.
+  expect dot_at(tab, 520.0, 377.0) == (242, 180, 255)
+  wait(20s)
+  expect dot_at(tab, 520.0, 377.0) == (255, 90, 255)
+
+  // Doris has a bed here, and Odile has her radiogram close by.
+  expect dot_at(tab, 1300.0, 169.0) == (0, 0, 0)
+  tab.click("Odile Line 3")
+  expect dot_at(tab, 1300.0, 169.0) == (255, 47, 255)
 }
