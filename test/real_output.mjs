@@ -26,7 +26,7 @@ function tapLoudspeaker() {
   };
 }
 
-await withTab(process.env.SITE, process.env.PORT, async (send) => {
+await withTab(process.env.SITE, async (send, url) => {
   const run = async (expression) =>
     (await send("Runtime.evaluate", { expression, userGesture: true, returnByValue: true })).result.value;
   const until = async (condition) => {
@@ -48,7 +48,7 @@ await withTab(process.env.SITE, process.env.PORT, async (send) => {
 
   await send("Page.enable");
   await send("Page.addScriptToEvaluateOnNewDocument", { source: `(${tapLoudspeaker})()` });
-  await send("Page.navigate", { url: process.env.URL });
+  await send("Page.navigate", { url });
   await until(`!!${button("Take the call")}`);
   await run(`document.querySelector("[aria-label=Volume]").focus()`);
   await keyDown("End", 35);

@@ -8,14 +8,14 @@ import { extname, join } from "node:path";
 
 const types = { ".html": "text/html", ".js": "text/javascript", ".css": "text/css" };
 
-function serve(folder, port) {
+function serve(folder) {
   return createServer(async (request, response) => {
     const { pathname } = new URL(request.url, "http://127.0.0.1");
     const file = join(folder, pathname === "/" ? "index.html" : pathname);
     const body = await readFile(file).catch(() => null);
     response.writeHead(body ? 200 : 404, { "content-type": types[extname(file)] ?? "text/plain" });
     response.end(body);
-  }).listen(port, "127.0.0.1");
+  }).listen(0, "127.0.0.1");
 }
 
 // Returns a function that sends a DevTools command. Each message ends in a zero byte.
@@ -35,8 +35,9 @@ function connect(browser) {
     });
 }
 
-// Calls `steps` with a function that sends commands to a blank tab, and then stops everything.
-export async function withTab(folder, port, steps) {
+// Calls `steps` with a function that sends commands to a blank tab, and with the site's address.
+// Then it stops everything.
+export async function withTab(folder, steps) {
   const profile = await mkdtemp(join(tmpdir(), "radio-"));
   const flags = ["--headless", "--no-sandbox", "--mute-audio", "--remote-debugging-pipe"];
   const browser = spawn(process.env.CHROME_PATH ?? "chromium", [...flags, `--user-data-dir=${profile}`], {
@@ -44,11 +45,12 @@ export async function withTab(folder, port, steps) {
     timeout: 240_000,
   });
   const exited = once(browser, "exit");
-  const server = serve(folder, port);
+  const server = serve(folder);
   const drive = async (send) => {
     const { targetId } = await send("Target.createTarget", { url: "about:blank" });
     const { sessionId } = await send("Target.attachToTarget", { targetId, flatten: true });
-    await steps((method, params) => send(method, params, sessionId));
+    const url = `http://127.0.0.1:${server.address().port}/`;
+    await steps((method, params) => send(method, params, sessionId), url);
   };
   try {
     await Promise.race([drive(connect(browser)), exited.then(() => Promise.reject(new Error("Chromium stopped")))]);
