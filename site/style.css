@@ -42,6 +42,11 @@ main button:not(.primary):hover { background: #385361; }
 .desk { display: flex; flex-wrap: wrap; align-items: center; gap: 0.25rem 1rem; min-height: 7rem; padding-inline: 2.8%; }
 .desk > :first-child { flex: 1; }
 
+@media (max-width: 980px), (max-height: 680px) {
+  .masthead { gap: 0.5rem; padding-left: 1.1rem; }
+  .masthead h1 { font-size: min(1.4rem, 2.1vw); }
+}
+
 @media (max-width: 760px) {
   .studio { grid-template-columns: minmax(0, 1fr); align-content: start; padding-inline: 0; }
   .masthead { gap: 0.4rem; padding-inline: 0.75rem; }

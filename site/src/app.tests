@@ -80,3 +80,11 @@ test "a slow win misses only the star for time" {
   lead_through(tab, winning_route)
   expect tab.texts(css(".earned")) == ["Every radio off", "Without a howl"]
 }
+
+test "on a small laptop or a tablet, the masthead keeps to one row and the desk is in view" {
+  (width, height) = each((1200, 620), (1366, 690), (800, 1100))
+  tab = open_tab("/")
+  tab.resize(width, height)
+  desk = tab.bounding_box(css(".desk"))
+  expect tab.bounding_box(css(".masthead")).height < 60.0 and desk.y + desk.height <= F64(height)
+}

@@ -11,7 +11,7 @@ pub view Dials(caller: Caller, call: Call, lamp: Str, is_lit: Bool) {
     <p class="lamp" class.lit={is_lit}>{lamp}</p>
     <EchoMeter feedback={call.feedback}/>
     <dl>
-      <div class="time"><dt>"On the air"</dt><dd>{clock(call.ticks_taken())}</dd></div>
+      <div class="time"><dt>"Time"</dt><dd>{clock(call.ticks_taken())}</dd></div>
       <div class="news">
         <dt>"News in"</dt>
         <dd>"{(ticks_until_news - call.ticks_taken()).ceil_div(ticks_a_second)} s"</dd>
