@@ -12,6 +12,8 @@ import ./views/masthead { Masthead }
 import ./views/stage { Stage }
 import ./views/tape { TapePlayer }
 
+with speaker.Cable = speaker.ToAudioThread {}
+
 view Page() {
   <div
     class="studio dark"

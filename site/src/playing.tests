@@ -51,3 +51,9 @@ pub fn loiter_by_radio(tab: BrowserTab) {
   tab.point_at(plan, 370.0, 100.0)
   tab.pointer_down()
 }
+
+pub fn start_howl(tab: BrowserTab) {
+  loiter_by_radio(tab)
+  expect becomes_true(10s, () => tab.texts(css(".verdict")) == ["Howling!"])
+  tab.pointer_up()
+}

@@ -31,8 +31,21 @@ action resume(context: AudioContext) {
   await context.resume() catch _ { @is_unavailable = true }
 }
 
+// Orders reach the deck by a port, so that a page test can put a deck of its own there, and listen.
+pub port Cable {
+  carry(take order: Order)
+}
+
+pub data ToAudioThread {}
+
+pub ToAudioThread is Cable {
+  fn carry(self, take order: Order) { queue(order) }
+}
+
+fn queue(take order: Order) { @orders.push(order) }
+
 pub fn send(take order: Order) {
-  if @audio is not none and not @is_unavailable { @orders.push(order) }
+  if @audio is not none and not @is_unavailable { Cable.carry(order) }
 }
 
 task follow_volume {

@@ -1,0 +1,63 @@
+// Lets a page test hear the page. Its file needs the same `with` line as this one.
+import clock { FakeClock }
+import test_tabs { wait }
+import ./rules/ticks { ticks_a_second }
+import ./sound/deck { Deck, Order }
+import ./sound/ear { loudness }
+import ./sound/signal { sample_rate, samples_a_tick }
+import ./speaker { Cable }
+
+with test_tabs, Clock = FakeClock {}, Cable = ToTestDeck {}
+
+// A real deck, which plays by the page's clock, a tick at a time. `heard` is all that it has
+// played, in mono.
+pub shared type ToTestDeck {
+  pub deck: Deck = Deck(F64(sample_rate)),
+  pub started: Moment? = none,
+  pub heard: List<F64> = [],
+}
+
+pub ToTestDeck is Cable {
+  fn carry(edit self, take order: Order) {
+    @catch_up(Clock.now())
+    is_cue = order is :follow(_)
+    @deck.obey(order)
+
+    // Tests run few frames, so their cues come in bunches. This spreads them out again.
+    if is_cue { @play_tick() }
+  }
+}
+
+fn ToTestDeck.catch_up(edit self, now: Moment) {
+  started = @started else now
+  @started = started
+  ticks = (now - started).ms() * ticks_a_second / 1000
+  while @heard.size < ticks * samples_a_tick { @play_tick() }
+}
+
+fn ToTestDeck.play_tick(edit self) {
+  var block = List.filled(2 * samples_a_tick, F32(0.0))
+  @deck.fill(edit block)
+  for pair in block.chunks(2) { @heard.push((F64(pair[0]) + F64(pair[1])) / 2.0) }
+}
+
+// All that the page has played since its first sound.
+pub fn heard_so_far() -> List<F64> {
+  Cable.catch_up(Clock.now())
+  Cable.heard
+}
+
+// Lets time pass, and returns what was played in it.
+pub fn listen(time: Duration) -> List<F64> {
+  start = heard_so_far().size
+  wait(time)
+  heard_so_far()[start..]
+}
+
+pub fn is_sounding() -> Bool { loudness(listen(1s)) > 0.005 }
+
+// This allows for a fade, but not for the quarter of a second that the last cue would last.
+pub fn falls_silent() -> Bool {
+  wait(200ms)
+  loudness(listen(1s)) == 0.0
+}
