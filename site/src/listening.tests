@@ -61,3 +61,27 @@ pub fn falls_silent() -> Bool {
   wait(200ms)
   loudness(listen(1s)) == 0.0
 }
+
+// The tick of `whole` from which it has the same samples as `part`. Its first sound is at tick 0.
+pub fn tick_of(part: [F64], whole: [F64]) -> Int? {
+  sound = from_first_sound(whole)
+  for start in 0..=sound.size - part.size by samples_a_tick {
+    if are_alike(part, sound[start..start + part.size]) { return start / samples_a_tick }
+  }
+
+  none
+}
+
+fn from_first_sound(samples: [F64]) -> List<F64> {
+  first = samples.find_where(it => it != 0.0) else samples.size
+  samples[first - first % samples_a_tick..]
+}
+
+// A tape's samples have been rounded once more than the live ones.
+fn are_alike(these: [F64], those: [F64]) -> Bool {
+  for index, sample in these {
+    if not sample.is_near(those[index], 1e-6) { return false }
+  }
+
+  true
+}

@@ -57,3 +57,17 @@ pub fn start_howl(tab: BrowserTab) {
   expect becomes_true(10s, () => tab.texts(css(".verdict")) == ["Howling!"])
   tab.pointer_up()
 }
+
+pub fn open_replay(tab: BrowserTab) {
+  tab.click("Hear the broadcast")
+  expect becomes_true(1s, () => tab.count(css(".waveform")) == 1)
+}
+
+pub fn replay_of_a_howl() -> BrowserTab {
+  tab = on_air()
+  loiter_by_radio(tab)
+  expect becomes_true(20s, () => tab.is_visible("The host hung up"))
+  tab.pointer_up()
+  open_replay(tab)
+  tab
+}

@@ -1,22 +1,10 @@
-import test_tabs { BrowserTab, becomes_true, css, wait }
-import ./playing { her_position, lead_through, loiter_by_radio, numbers_in, on_air, winning_route }
+import test_tabs { becomes_true, css, wait }
+import ./playing {
+  her_position, lead_through, numbers_in, on_air, open_replay, replay_of_a_howl, winning_route,
+}
 import ./rules/geometry { point }
 
 with test_tabs
-
-fn open_replay(tab: BrowserTab) {
-  tab.click("Hear the broadcast")
-  expect becomes_true(1s, () => tab.count(css(".waveform")) == 1)
-}
-
-fn replay_of_a_howl() -> BrowserTab {
-  tab = on_air()
-  loiter_by_radio(tab)
-  expect becomes_true(20s, () => tab.is_visible("The host hung up"))
-  tab.pointer_up()
-  open_replay(tab)
-  tab
-}
 
 test "the replay shows the call from the start, and can be paused, wound on and left" {
   set_time_limit(120s)

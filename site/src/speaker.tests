@@ -1,7 +1,7 @@
 import clock { FakeClock }
-import test_tabs { open_tab, wait }
-import ./listening { ToTestDeck, falls_silent, is_sounding, listen }
-import ./playing { on_air, start_howl }
+import test_tabs { BrowserTab, open_tab, wait }
+import ./listening { ToTestDeck, falls_silent, heard_so_far, is_sounding, listen, tick_of }
+import ./playing { on_air, open_replay, replay_of_a_howl, start_howl }
 import ./sound/ear { loudness }
 
 with test_tabs, Clock = FakeClock {}, Cable = ToTestDeck {}
@@ -60,6 +60,54 @@ test "a howl doesn't follow her onto the next line" {
   set_time_limit(120s)
   tab = on_air()
   start_howl(tab)
+  expect is_sounding()
+  tab.click("Marge Line 2")
+  expect falls_silent()
+}
+
+// Listens for half a second. That has to be a part of the live call, sample for sample, which ends
+// within a frame of the tick that's shown.
+fn expect_in_step(tab: BrowserTab, live_call: [F64]) {
+  wait(300ms)
+  heard = tick_of(listen(500ms), live_call)
+  shown = tab.value("Position").to_int() else panic("a slider holds a number")
+  expect heard is some(start) and (start + 30 - shown).abs() <= 5
+}
+
+test "the replay sounds as the call did at the moment that's shown, after a jump or a pause too" {
+  set_time_limit(120s)
+  tab = replay_of_a_howl()
+  live_call = heard_so_far()
+  expect_in_step(tab, live_call)
+  for tick in [300, 100] {
+    tab.type("Position", "{tick}")
+    expect_in_step(tab, live_call)
+  }
+
+  tab.click("Pause")
+  expect falls_silent()
+  tab.click("Play")
+  expect_in_step(tab, live_call)
+
+  tab.click("Pause")
+  tab.type("Position", "250")
+  expect falls_silent()
+  tab.click("Play")
+  expect_in_step(tab, live_call)
+
+  tab.press_in("Position", "end")
+  expect falls_silent()
+  tab.click("Play")
+  expect_in_step(tab, live_call)
+}
+
+test "the replay falls silent when it's closed, or when another line is chosen" {
+  set_time_limit(120s)
+  tab = replay_of_a_howl()
+  expect is_sounding()
+  tab.click("Done")
+  expect falls_silent()
+  open_replay(tab)
   expect is_sounding()
   tab.click("Marge Line 2")
   expect falls_silent()
