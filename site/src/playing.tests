@@ -63,11 +63,15 @@ pub fn open_replay(tab: BrowserTab) {
   expect becomes_true(1s, () => tab.count(css(".waveform")) == 1)
 }
 
-pub fn replay_of_a_howl() -> BrowserTab {
-  tab = on_air()
+pub fn lose_call(tab: BrowserTab) {
   loiter_by_radio(tab)
   expect becomes_true(20s, () => tab.is_visible("The host hung up"))
   tab.pointer_up()
+}
+
+pub fn replay_of_a_howl() -> BrowserTab {
+  tab = on_air()
+  lose_call(tab)
   open_replay(tab)
   tab
 }

@@ -1,7 +1,9 @@
 import clock { FakeClock }
 import test_tabs { BrowserTab, open_tab, wait }
-import ./listening { ToTestDeck, falls_silent, heard_so_far, is_sounding, listen, tick_of }
-import ./playing { on_air, open_replay, replay_of_a_howl, start_howl }
+import ./listening {
+  ToTestDeck, falls_silent, first_half_second, heard_so_far, is_sounding, listen, tick_of,
+}
+import ./playing { lose_call, on_air, open_replay, replay_of_a_howl, start_howl }
 import ./sound/ear { loudness }
 
 with test_tabs, Clock = FakeClock {}, Cable = ToTestDeck {}
@@ -111,4 +113,26 @@ test "the replay falls silent when it's closed, or when another line is chosen" 
   expect is_sounding()
   tab.click("Marge Line 2")
   expect falls_silent()
+}
+
+test "a new call has nothing of the last one in it, live or in its replay" {
+  set_time_limit(120s)
+  tab = on_air()
+  first_call = listen(1s)
+  start_howl(tab)
+
+  tab.press("r")
+  start = heard_so_far().size
+  wait(1s)
+  expect tick_of(first_half_second(heard_so_far()[start..]), first_call) == 0
+
+  lose_call(tab)
+  second_call = heard_so_far()[start..]
+  open_replay(tab)
+  expect_in_step(tab, second_call)
+  tab.type("Position", "300")
+  expect_in_step(tab, second_call)
+
+  tab.press("r")
+  expect tick_of(first_half_second(listen(1s)), first_call) == 0
 }

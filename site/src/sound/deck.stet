@@ -40,7 +40,8 @@ pub fn Deck.new(device_rate: F64) -> Deck { Deck { stride: F64(sample_rate) / de
 pub fn Deck.obey(edit self, take order: Order) {
   match take order {
     :set_volume(volume) => @volume = volume
-    :new_call => @synth = Synth()
+    // The synth has to stand still until its first cue, as it does when the call is recorded.
+    :new_call => self = Deck { volume: @volume, stride: @stride }
     :follow(cue) => {
       @synth.follow(cue)
       @playhead = none

@@ -90,3 +90,19 @@ test "the tape plays from the tick that's asked for, and a new call takes over f
   deck.obey(:follow(Cue {}))
   expect output(edit deck, 400).0[200] == 0.0
 }
+
+test "a new call is silent until its first cue, and then sounds as it would on a new deck" {
+  var used = playing(howl), fresh = Deck(48_000.0)
+  fresh.obey(:set_volume(1.0))
+  is_replaying = each(false, true)
+  if is_replaying {
+    used.obey(:load_tape(List.filled(24_000, F32(0.5))))
+    used.obey(:play_tape(0))
+  }
+
+  used.obey(:new_call)
+  expect loudness(output(edit used, 1600).0) == 0.0
+  used.obey(:follow(howl))
+  fresh.obey(:follow(howl))
+  expect output(edit used, 4800) == output(edit fresh, 4800)
+}
