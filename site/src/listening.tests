@@ -72,7 +72,9 @@ pub fn tick_of(part: [F64], whole: [F64]) -> Int? {
   none
 }
 
-pub fn first_half_second(samples: [F64]) -> List<F64> { from_first_sound(samples)[..sample_rate / 2] }
+pub fn first_half_second(samples: [F64]) -> List<F64> {
+  from_first_sound(samples)[..sample_rate / 2]
+}
 
 fn from_first_sound(samples: [F64]) -> List<F64> {
   first = samples.find_where(it => it != 0.0) else samples.size

@@ -34,7 +34,23 @@ spec fn is_heard(
 ) -> Bool {
   radio = house.radios.get(index) else return false
   if switches.off_at.get(index) is some(some(_)) { return echo is none }
-  loses_least(echo?.path, Soundscape(house, doors, radio.position), phone_at(house, spot))
+  scape = Soundscape(house, doors, radio.position)
+  loses_least(echo?.path, scape, phone_at(house, spot))
+    and if echo is some(heard) { follows_path(heard, radio, scape, spot) }
+}
+
+// What the meter, the sound and the rays use is that same path: its corners are the radio, each
+// stop in turn and the phone, and it's as loud as the radio less what the path loses.
+spec fn follows_path(echo: Echo, radio: Radio, scape: Soundscape, spot: Vector) -> Bool {
+  (route, corners) = (echo.path.route, echo.corners)
+  decibels = radio.model.power - F64(echo.path.loss) / 100.0
+  identical(echo.gain, (10.0).pow(decibels / 20.0))
+    and corners.size == route.size + 2
+    and identical(corners[0], radio.position)
+    and identical(corners[route.size + 1], spot)
+    and every turn in 0..route.size {
+      scape.stops.get(route[turn]) is some(stop) and identical(corners[turn + 1], stop.position)
+    }
 }
 
 pub fn listen(house: House, doors: [Door?], switches: Switches, spot: Vector) -> List<Echo?> {
@@ -57,6 +73,7 @@ pub fn listen(house: House, doors: [Door?], switches: Switches, spot: Vector) ->
 // `spread` is the sound of `radio`.
 pub fn echo_at(house: House, radio: Radio, spread: Spread, spot: Vector) -> Echo? {
   claim loses_least(result?.path, spread.scape, phone_at(house, spot))
+  claim if result is some(echo) { follows_path(echo, radio, spread.scape, spot) }
 
   path = try spread.path_to(phone_at(house, spot))
   var corners: List<Vector> = [radio.position]
