@@ -59,3 +59,14 @@ fn Door.leverage(self, arm: Vector, away: Vector) -> F64 {
   leverage = away.cross(arm)
   if @angle.abs() >= widest_angle and leverage * @angle > 0.0 { 0.0 } else { leverage }
 }
+
+// It stands at least as far from shut as the other, to either side, or else both are arches.
+pub spec fn is_as_open(door: Door?, other: Door?) -> Bool {
+  wider = door else return other is none
+  other is some(narrower) and narrower.angle.abs() <= wider.angle.abs()
+}
+
+pub spec fn are_as_open(doors: [Door?], others: [Door?]) -> Bool {
+  doors.size == others.size
+    and every index in 0..doors.size { is_as_open(doors[index], others[index]) }
+}

@@ -1,9 +1,9 @@
 // What reaches the phone from each radio.
-import ./door { Door }
+import ./door { Door, are_as_open }
 import ./geometry { Vector }
 import ./house { House, Radio }
-import ./paths { Path, Spread, loses_least }
-import ./soundscape { Soundscape, phone_at }
+import ./paths { Path, Spread, best_path_loses_no_more, loses_least }
+import ./soundscape { Soundscape, phone_at, wider_doors_carry_as_well }
 import ./switches { Switches }
 
 // `corners` is the path on the floor plan, from the radio to the phone. `gain` is how loud her
@@ -33,6 +33,7 @@ spec fn is_heard(
   index: Int,
 ) -> Bool {
   radio = house.radios.get(index) else return false
+  if doors.size != house.doorways.size { return false }
   if switches.off_at.get(index) is some(some(_)) { return echo is none }
   scape = Soundscape(house, doors, radio.position)
   loses_least(echo?.path, scape, phone_at(house, spot))
@@ -54,6 +55,7 @@ spec fn follows_path(echo: Echo, radio: Radio, scape: Soundscape, spot: Vector) 
 }
 
 pub fn listen(house: House, doors: [Door?], switches: Switches, spot: Vector) -> List<Echo?> {
+  require doors.size == house.doorways.size
   claim are_heard(result, house, doors, switches, spot)
 
   var echoes = List<Echo?>()
@@ -68,6 +70,36 @@ pub fn listen(house: House, doors: [Door?], switches: Switches, spot: Vector) ->
   }
 
   echoes
+}
+
+// However many doors are opened further, each radio that was heard still is, and loses no more.
+pub proof fn opening_doors_muffles_nothing(
+  house: House,
+  wider: [Door?],
+  narrower: [Door?],
+  switches: Switches,
+  spot: Vector,
+  radio: Int,
+  before: Echo,
+  after: Echo?,
+) {
+  require are_as_open(wider, narrower), wider.size == house.doorways.size
+  require 0 <= radio < house.radios.size
+  require Soundscape(house, wider, house.radios[radio].position) returns _
+  require Soundscape(house, narrower, house.radios[radio].position) returns _
+  require is_heard(before, house, narrower, switches, spot, radio)
+  require is_heard(after, house, wider, switches, spot, radio)
+  claim after is some(echo) and echo.path.loss <= before.path.loss
+
+  source = house.radios[radio].position
+  wider_doors_carry_as_well(house, wider, narrower, source)
+  best_path_loses_no_more(
+    Soundscape(house, wider, source),
+    Soundscape(house, narrower, source),
+    phone_at(house, spot),
+    after?.path,
+    before.path,
+  )
 }
 
 // `spread` is the sound of `radio`.

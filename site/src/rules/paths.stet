@@ -1,6 +1,6 @@
 // Finds the route by which a radio's sound loses least. A corner's loss depends on where the sound
 // came from, so the search keeps a best route for each leg, and not for each stop.
-import ./soundscape { Leg, Soundscape, Stop }
+import ./soundscape { Leg, Soundscape, Stop, carries_as_well, step_loses_no_more }
 
 // `route` has the stops that the sound passes after the radio, and `loss` is all that it has lost.
 pub data Path { route: List<Int>, loss: Int }
@@ -122,4 +122,33 @@ pub fn Spread.path_to(self, phone: Stop) -> Path? {
   }
 
   found
+}
+
+// Any route that sound took before is still there, and loses no more, so nor does the best one.
+pub proof fn best_path_loses_no_more(
+  scape: Soundscape,
+  other: Soundscape,
+  phone: Stop,
+  found: Path?,
+  other_path: Path,
+) {
+  require carries_as_well(scape, other), phone.loss == 0.0
+  require loses_least(found, scape, phone), loses_least(other_path, other, phone)
+  claim found is some(path) and path.loss <= other_path.loss
+
+  route_loses_no_more(scape, other, other_path.route)
+  step_loses_no_more(scape, other, last_leg(other_path.route), phone, phone)
+}
+
+proof fn route_loses_no_more(scape: Soundscape, other: Soundscape, route: [Int]) {
+  require carries_as_well(scape, other)
+  claim if loss_along(other, route) is some(more) {
+    loss_along(scape, route) is some(less) and less <= more
+  }
+
+  if route.last() is some(last) and 0 <= last < scape.stops.size {
+    earlier = route[..route.size - 1]
+    route_loses_no_more(scape, other, earlier)
+    step_loses_no_more(scape, other, last_leg(earlier), scape.stops[last], other.stops[last])
+  }
 }

@@ -1,6 +1,6 @@
 // What one radio's sound loses on each step of its way through the house. It goes in straight lines
 // from the radio, through the middles of doorways, to the phone.
-import ./door { Door }
+import ./door { Door, are_as_open, is_as_open }
 import ./geometry { Vector, degrees_between }
 import ./house { Doorway, Furniture, House }
 
@@ -25,8 +25,9 @@ pub data Stop { place: Place, position: Vector, from: Int?, into: Int?, loss: F6
 // The first stop is the radio.
 pub data Soundscape { stops: List<Stop>, furniture: List<Furniture> }
 
-// `doors` has an item for each of the house's doorways.
 pub fn Soundscape.new(house: House, doors: [Door?], source: Vector) -> Soundscape {
+  require doors.size == house.doorways.size
+  claim never panics
   claim result.stops.size == 1 + 2 * house.doorways.size
   claim identical(result.stops[0], Stop {
     place: :radio,
@@ -103,12 +104,17 @@ pub fn Soundscape.step_loss(self, leg: Leg, next: Stop) -> Loss? {
   here = try @stops.get(leg.end)
   if next.from is none or here.into != next.from or here.place == next.place { return none }
   before = try @stops.get(leg.start)
-  step = next.position - here.position
-  decibels = step.length() / 100.0 * loss_per_meter
-    + corner_loss(here.position - before.position, step)
-    + shelter(@furniture, here.position, next.position)
-    + next.loss
-  (decibels * 100.0).round().to_int_clamped(0, 100_000)
+  rounded(loss_across(@furniture, before.position, here.position, next.position) + next.loss)
+}
+
+fn rounded(decibels: F64) -> Loss { (decibels * 100.0).round().to_int_clamped(0, 100_000) }
+
+// The decibels that sound loses in crossing a room, from `here` to `next`.
+fn loss_across(furniture: [Furniture], before: Vector, here: Vector, next: Vector) -> F64 {
+  step = next - here
+  step.length() / 100.0 * loss_per_meter
+    + corner_loss(here - before, step)
+    + shelter(furniture, here, next)
 }
 
 fn corner_loss(heading: Vector, step: Vector) -> F64 {
@@ -124,4 +130,79 @@ fn shelter(furniture: [Furniture], from: Vector, to: Vector) -> F64 {
   }
 
   decibels
+}
+
+// They're the same stop, except that the first may lose less.
+pub spec fn is_as_clear(stop: Stop, other: Stop) -> Bool {
+  identical(stop, Stop { ..other, loss: stop.loss }) and 0.0 <= stop.loss <= other.loss <= 13.5
+}
+
+pub spec fn carries_as_well(scape: Soundscape, other: Soundscape) -> Bool {
+  identical(scape.furniture, other.furniture)
+    and scape.stops.size == other.stops.size
+    and every index in 0..scape.stops.size { is_as_clear(scape.stops[index], other.stops[index]) }
+}
+
+proof fn wider_door_loses_no_more(wider: Door?, narrower: Door?) {
+  require is_as_open(wider, narrower)
+  claim 1.5 <= loss_through(wider) <= loss_through(narrower) <= 13.5
+}
+
+pub proof fn wider_doors_carry_as_well(
+  house: House,
+  wider: [Door?],
+  narrower: [Door?],
+  source: Vector,
+) {
+  require are_as_open(wider, narrower), wider.size == house.doorways.size
+  claim carries_as_well(Soundscape(house, wider, source), Soundscape(house, narrower, source))
+
+  (scape, other) = (Soundscape(house, wider, source), Soundscape(house, narrower, source))
+  prove every stop in 1..scape.stops.size { is_as_clear(scape.stops[stop], other.stops[stop]) } by {
+    wider_door_loses_no_more(wider[(stop - 1) / 2], narrower[(stop - 1) / 2])
+  }
+}
+
+pub proof fn step_loses_no_more(
+  scape: Soundscape,
+  other: Soundscape,
+  leg: Leg,
+  next: Stop,
+  other_next: Stop,
+) {
+  require carries_as_well(scape, other), is_as_clear(next, other_next)
+  claim if other.step_loss(leg, other_next) is some(more) {
+    scape.step_loss(leg, next) is some(less) and less <= more
+  }
+
+  if scape.stops.get(leg.start) is some(before) and scape.stops.get(leg.end) is some(here) {
+    across = loss_across(scape.furniture, before.position, here.position, next.position)
+    rounding_keeps_order(across, next.loss, other_next.loss)
+  }
+}
+
+proof fn rounding_keeps_order(decibels: F64, less: F64, more: F64) {
+  require 0.0 <= less <= more <= 13.5
+  claim rounded(decibels + less) <= rounded(decibels + more)
+
+  if not decibels.is_nan() {
+    nearest_keeps_order((decibels + less) * 100.0, (decibels + more) * 100.0)
+  }
+}
+
+proof fn nearest_keeps_order(low: F64, high: F64) {
+  require low <= high
+  claim low.round().to_int_clamped(0, 100_000) <= high.round().to_int_clamped(0, 100_000)
+
+  if low <= 0.0 {
+    prove low.round() <= 0.0
+    prove low.round().to_int_clamped(0, 100_000) == 0
+  } else if high >= 100_000.0 {
+    prove high.round() >= 100_000.0
+    prove high.round().to_int_clamped(0, 100_000) == 100_000
+  } else if low < high {
+    prove low.round() <= high.round()
+  } else {
+    prove identical(low, high)
+  }
 }
