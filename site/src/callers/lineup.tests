@@ -57,3 +57,14 @@ test "every script is ASCII" {
   lines = script.ramble + [script.greeting, script.question, script.answer]
   expect lines.all(line => line.size == line.char_count())
 }
+
+test "every switch is in its radio's room, and can't be reached through a wall" {
+  house = callers[each(0..callers.size)].house
+  for set in house.radios {
+    home = house.room_at(set.position)
+    expect home is not none and house.room_at(set.switch) == home
+    for index, room in house.rooms {
+      expect home == index or room.area.grown(-body_radius).distance_to(set.switch) > 60.0
+    }
+  }
+}

@@ -37,6 +37,8 @@ pub type Call {
 
 pub fn Call.new(house: House) -> Call {
   claim are_heard(result.echoes, house, result.doors, result.switches, result.body.position)
+  claim result.switches.off_at == List.filled(house.radios.size, none)
+  claim result.tick == 0 and result.feedback.howled_ticks == 0 and result.ending is none
 
   doors = house.doorways.map(Door.hung_in)
   switches = Switches(house.radios.size)
@@ -57,6 +59,12 @@ pub fn Call.step(edit self, house: House, steering: Vector) {
   claim are_heard(@echoes, house, @doors, @switches, @body.position)
   claim stay_off(old @switches, @switches)
   claim if old @ending is some(ending) { @ending == ending and @switches == old @switches }
+  claim @tick == old @tick + 1
+  claim if old @ending is none {
+    every radio in 0..@switches.off_at.size { is_pressed_by_her(radio, old @switches, self, house) }
+  }
+
+  claim if old @ending is none { @ending == ending_due(self) }
 
   is_live = @ending is none
   @tick += 1
@@ -65,6 +73,30 @@ pub fn Call.step(edit self, house: House, steering: Vector) {
   @echoes = listen(house, @doors, @switches, @body.position)
   @feedback.go_round(@loop_gain())
   if is_live and @outcome() is some(outcome) { @ending = Ending { outcome, tick: @tick } }
+}
+
+// A radio that was on goes off at this tick if she's within 60 cm of its switch, and not otherwise.
+// The number is written again here, so that changing her reach by mistake breaks the proof.
+spec fn is_pressed_by_her(radio: Int, earlier: Switches, call: Call, house: House) -> Bool {
+  is_in_reach =
+    house.radios.get(radio) is some(set) and set.switch.distance_to(call.body.position) <= 60.0
+  if earlier.off_at.get(radio) is some(none) {
+    call.switches.off_at.get(radio) is some(off_at)
+      and if is_in_reach { off_at == call.tick } else { off_at is none }
+  }
+}
+
+// The last switch wins the call, even at the very tick when four seconds of howl or the news would
+// have ended it.
+spec fn ending_due(call: Call) -> Ending? {
+  tick = call.tick
+  if every off_at in call.switches.off_at { off_at is not none } {
+    return Ending { outcome: :cleared, tick }
+  }
+
+  if call.feedback.howled_ticks >= 4 * 60 { return Ending { outcome: :cut_off, tick } }
+  if tick >= 90 * 60 { return Ending { outcome: :out_of_time, tick } }
+  none
 }
 
 // Walls come last, so that a door can't push her into one.

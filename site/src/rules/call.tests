@@ -61,3 +61,12 @@ test "two radios that are as loud as each other come back 3 dB louder than one" 
   doubled = House { ..house, radios: house.radios + house.radios }
   expect (Call(doubled).loop_gain() / Call(house).loop_gain()).is_near(1.4142, 1e-4)
 }
+
+test "she reaches a switch from 60 cm in any direction, and no further" {
+  offset = each(point(60.0, 0.0), point(0.0, -60.0), point(36.0, 48.0))
+  (stretch, off_count) = each((1.0, 1), (1.001, 0))
+  house = House { ..samples.two_rooms(), start: point(200.0, 300.0) + offset * stretch }
+  var call = Call(house)
+  call.step(house, Vector {})
+  expect call.switches.off_count == off_count
+}
