@@ -66,6 +66,11 @@ pub fn Call.step(edit self, house: House, steering: Vector) {
 
   claim if old @ending is none { @ending == ending_due(self) }
 
+  // The meter goes by the new echoes. If she's cut off at this tick, they've since been silenced.
+  claim if @is_connected() == old @is_connected() {
+    identical(@feedback, (old @feedback).gone_round(@loop_gain()))
+  }
+
   is_live = @ending is none
   @tick += 1
   @move(house, if is_live { steering } else { Vector {} })
@@ -136,6 +141,12 @@ pub fn Call.ticks_taken(self) -> Int { @ending?.tick else @tick }
 
 // How much of what goes out on the air comes back through this radio.
 pub fn Call.gain_from(self, radio: Int) -> F64 {
+  claim if @is_connected() and @echoes.get(radio) is some(some(heard)) {
+    identical(result, heard.gain * @boost())
+  } else {
+    result == 0.0
+  }
+
   echo = @echoes[radio] else return 0.0
   if not @is_connected() { return 0.0 }
   echo.gain * @boost()

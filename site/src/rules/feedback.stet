@@ -20,9 +20,18 @@ pub fn Feedback.new() -> Feedback { Feedback { echo: 0.0, howled_ticks: 0 } }
 
 // Moves on by a tick, in which `gain` of what goes out comes back.
 pub fn Feedback.go_round(edit self, gain: F64) {
+  // The host counts every tick of howl, and forgets none.
+  claim @howled_ticks == old @howled_ticks + (if @is_howling() { 1 } else { 0 })
+
   returning = min(gain, highest_gain) * (1.0 + @echo)
   @echo = min(@echo + (returning - @echo) * tick_seconds / round_trip_seconds, loudest_echo)
   if @is_howling() { @howled_ticks += 1 }
+}
+
+pub spec fn Feedback.gone_round(self, gain: F64) -> Feedback {
+  var feedback = self
+  feedback.go_round(gain)
+  feedback
 }
 
 pub fn Feedback.is_howling(self) -> Bool { @echo >= howling_echo }

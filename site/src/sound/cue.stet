@@ -22,6 +22,8 @@ pub data Cue {
 }
 
 pub fn cue_for(caller: Caller, call: Call) -> Cue {
+  claim any scale: F64 { are_scaled_by(scale, result.pickups, call) }
+
   cue = Cue {
     pickups: pickups_in(call),
     swell: call.feedback.swell(),
@@ -34,16 +36,28 @@ pub fn cue_for(caller: Caller, call: Call) -> Cue {
   Cue { ..cue, mouth: mouth_for(speech.letter() else ' '), pitch: pitch * intonation(speech) }
 }
 
+// Each radio sounds as loud as its own echo, times a number that's the same for them all.
+spec fn are_scaled_by(scale: F64, pickups: [Pickup], call: Call) -> Bool {
+  pickups.size == call.echoes.size and every radio in 0..pickups.size {
+    identical(pickups[radio].gain, call.gain_from(radio) * scale)
+  }
+}
+
 // The radios share the call's loop gain by how loud each is, so the sound swells when the meter
 // does.
 fn pickups_in(call: Call) -> List<Pickup> {
+  claim any factor: F64 { are_scaled_by(factor, result, call) }
+
   gains = List.filled_by(call.echoes.size, radio => call.gain_from(radio))
   total = gains.sum()
   scale = if total > 0.0 { min(call.loop_gain(), highest_gain) / total } else { 0.0 }
-  List.filled_by(gains.size, radio => Pickup {
+  pickups = List.filled_by(gains.size, radio => Pickup {
     gain: gains[radio] * scale,
     pan: pan_of(call.echoes[radio]),
   })
+
+  prove are_scaled_by(scale, pickups, call)
+  pickups
 }
 
 // An echo seems to come from its last doorway, so following it leads to the radio.
