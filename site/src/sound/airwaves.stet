@@ -32,6 +32,7 @@ pub type Airwaves {
   cabinet: Resonator = Resonator {},
   cone: Resonator = Resonator {},
 }
+  claim @played.size == sample_rate and 0 <= @now < sample_rate
 
 pub fn Airwaves.new() -> Airwaves { Airwaves {} }
 

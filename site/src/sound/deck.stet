@@ -60,6 +60,9 @@ pub fn Deck.obey(edit self, take order: Order) {
 pub fn Deck.fill(edit self, edit block: [F32]) {
   claim every sample in block { is_comfortable(sample) }
 
+  // After a panic on the audio thread, the page would be silent until it's reloaded.
+  claim never panics
+
   var frame = Sample {}
   for index in 0..block.size {
     is_left = index % 2 == 0
@@ -90,6 +93,7 @@ fn Deck.next_sample(edit self) -> Sample {
 // The fade runs a little past the end of the tape, where there's silence.
 fn Deck.next_from_source(edit self) -> Sample {
   position = @playhead else return @synth.next()
+  taped = @tape.get(position) else return Sample {}
   @playhead = position + 1
-  Sample { on_air: F64(@tape.get(position) else 0.0) }
+  Sample { on_air: F64(taped) }
 }
