@@ -19,6 +19,12 @@ pub fn Caller.speech_in(self, call: Call) -> Speech? { @script.speech_at(call.ti
 pub type Star = all_off | no_howl | in_time
 
 pub fn Caller.stars_for(self, call: Call) -> List<Star> {
+  spec is_won = call.ending?.outcome == :cleared
+  claim result.has(:all_off) == is_won
+  claim result.has(:no_howl) == (is_won and call.feedback.howled_ticks == 0)
+  claim result.has(:in_time)
+    == (is_won and call.ending is some(end) and end.tick <= @par_seconds * 60)
+
   if call.ending?.outcome != :cleared { return [] }
   Star.all.filter(star => match star {
     :all_off => true

@@ -12,6 +12,15 @@ pub data Logbook { by_caller: Map<Text, Best> = Map() }
 pub Logbook is Json
 
 pub fn Logbook.add(edit self, caller: Str, latest: Best) {
+  // A worse call never spoils her record, and no call touches another caller's.
+  spec earlier = (old @by_caller).get(caller) else latest
+  claim @by_caller.get(caller) is some(kept)
+    and kept.stars == max(earlier.stars, latest.stars)
+    and kept.ticks == min(earlier.ticks, latest.ticks)
+  claim every other: Text {
+    other == caller or @by_caller.get(other) == (old @by_caller).get(other)
+  }
+
   edit best = @by_caller.get_or_insert(caller, latest)
   best.stars = max(best.stars, latest.stars)
   best.ticks = min(best.ticks, latest.ticks)
