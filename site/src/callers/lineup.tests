@@ -2,6 +2,7 @@ import ../rules/call { Call }
 import ../rules/geometry { Vector, point }
 import ../rules/house { House, radio }
 import ../rules/socks { body_radius }
+import ../rules/soundscape { Soundscape }
 import ./robot
 
 test "every house can be cleared for three stars" {
@@ -66,5 +67,19 @@ test "every switch is in its radio's room, and can't be reached through a wall" 
     for index, room in house.rooms {
       expect home == index or room.area.grown(-body_radius).distance_to(set.switch) > 60.0
     }
+  }
+}
+
+test "no rooms overlap, and every doorway joins two, as the sound's routes take for granted" {
+  house = callers[each(0..callers.size)].house
+  for index, room in house.rooms {
+    for other in house.rooms[..index] {
+      (a, b) = (room.area, other.area)
+      expect a.right <= b.left or b.right <= a.left or a.bottom <= b.top or b.bottom <= a.top
+    }
+  }
+
+  for stop in Soundscape(house, Call(house).doors, house.start).stops[1..] {
+    expect stop.from is not none and stop.into is not none and stop.from != stop.into
   }
 }

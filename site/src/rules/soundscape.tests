@@ -54,3 +54,25 @@ test "sound can't turn round in a doorway to dodge a corner" {
   scape = with_door(samples.two_rooms(), none)
   expect scape.step_loss(through_doorway, scape.stops[1]) is none
 }
+
+test "a corner that she's only just round costs less" {
+  house = samples.two_rooms()
+
+  // She's 75 cm past a right angle, which is half as far as it takes to lose the whole 5 dB.
+  phone = phone_at(house, point(600.01, 375.0))
+  expect with_door(house, none).step_loss(through_doorway, phone) == 90 + 250
+}
+
+test "each piece in the way adds its shelter, and a thin one adds less" {
+  house = House {
+    ..samples.two_rooms(),
+    furniture: [
+      piece(:sofa, rect(150.0, 250.0, 230.0, 450.0)),
+      piece(:bookcase, rect(300.0, 250.0, 325.0, 450.0)),
+    ],
+  }
+
+  // The bookcase is half as deep as it takes to lose the whole 12 dB.
+  phone = phone_at(house, point(400.0, 300.0))
+  expect with_door(house, none).step_loss(at_radio, phone) == 360 + 1000 + 600
+}
