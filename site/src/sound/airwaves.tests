@@ -43,3 +43,8 @@ test "when the meter says that it's a howl, it sounds like one" {
   )
   expect purity(samples[sample_rate..], howl_hertz) > 0.9
 }
+
+test "nothing whistles once no radio is heard, though the meter is still falling" {
+  var airwaves = Airwaves()
+  for _ in 0..sample_rate / 10 { expect airwaves.next(0.0, [Pickup {}], 1.0) == Sample {} }
+}

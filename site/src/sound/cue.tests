@@ -43,11 +43,13 @@ test "no radio is heard once the host has hung up, which is heard once" {
   expect cue_for(doris, call).effects == []
 }
 
-test "all through every house, each radio is as loud in the sound as it is on the dials" {
+test "all through every house, the sound agrees with the dials, radio by radio" {
   set_time_limit(120s)
   caller = callers[each(0..callers.size)]
   for call in robot.play(caller.house) {
-    heard = cue_for(caller, call).pickups.map(it => it.gain)
+    cue = cue_for(caller, call)
+    expect cue.swell == call.feedback.swell() and cue.speed == call.body.velocity.length()
+    heard = cue.pickups.map(it => it.gain)
     expect heard.size == caller.house.radios.size
     expect heard.sum().is_near(min(call.loop_gain(), 1.55), 1e-9)
     for one, gain in heard {
@@ -57,4 +59,32 @@ test "all through every house, each radio is as loud in the sound as it is on th
       }
     }
   }
+}
+
+// The cues of a call in which she's steered one way throughout.
+fn cues_of(house: House, steering: Vector, ticks: Int) -> List<Cue> {
+  var call = Call(house)
+  List.filled_by(ticks, _ => {
+    call.step(house, steering)
+    cue_for(doris, call)
+  })
+}
+
+test "a door knocks and a wall thumps, but leaning on one makes no noise" {
+  house = samples.two_rooms()
+  at_door = cues_of(house, point(-1.0, 0.0), 70).flat_map(cue => cue.effects)
+  expect at_door.first() is some(:knock(speed)) and speed > 300.0
+
+  at_wall = cues_of(house, point(1.0, 0.0), 300)
+  expect at_wall.flat_map(cue => cue.effects) is [:thump(first), :thump(second), ..]
+    and first > 300.0 > second
+  expect at_wall[240..].all(cue => cue.effects.is_empty())
+}
+
+test "the host speaks low and she speaks high, with a rest between" {
+  cues = cues_of(doris.house, Vector {}, 150)
+
+  // These are the "o" of his "Doris", the pause after his line, and the "e" of her "Hello".
+  expect [cues[4].mouth, cues[120].mouth, cues[140].mouth] == [:oh, :resting, :eh]
+  expect 105.0 < cues[4].pitch < 140.0 and 235.0 < cues[140].pitch < 300.0
 }

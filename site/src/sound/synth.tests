@@ -5,6 +5,7 @@ import ../rules/geometry { Vector, point }
 import ../rules/house { House }
 import ./cue { cue_for }
 import ./ear { loudness, purity }
+import ./effects { Effect }
 import ./signal { sample_rate }
 
 fn standing_at(start: Vector, seconds: Int) -> List<Cue> {
@@ -46,4 +47,27 @@ test "each switch chimes once, and a win has one fanfare" {
   heard = robot.play(doris.house).flat_map(call => cue_for(doris, call).effects)
   expect heard.filter(it => it is not :thump(_) | :knock(_))
     == [:switch(1), :switch(2), :switch(3), :fanfare]
+}
+
+// A second of sound, in which nobody speaks and no radio plays.
+fn sound_of(effect: Effect) -> List<F64> {
+  second(record([Cue { effects: [effect] }] + List.filled(59, Cue {})), 0)
+}
+
+test "each switch chimes a note higher than the last" {
+  (count, hertz) = each((1, 523.25), (2, 587.33), (3, 659.26), (8, 1318.51))
+  chime = sound_of(:switch(count))[1200..3600]
+  expect loudness(chime) > 0.1 and purity(chime, hertz) > 0.9
+}
+
+test "a harder bump is louder, and soon dies away" {
+  (soft, hard) = each((Effect.thump(100.0), Effect.thump(200.0)), (:knock(100.0), :knock(200.0)))
+  expect (loudness(sound_of(hard)) / loudness(sound_of(soft))).is_near(2.0, 1e-3)
+  expect loudness(sound_of(hard)[sample_rate / 2..]) == 0.0
+}
+
+fn swish_at(speed: F64) -> F64 { loudness(second(record(List.filled(60, Cue { speed })), 0)) }
+
+test "her socks swish louder as she speeds up, and not at all when she's still" {
+  expect swish_at(0.0) == 0.0 and 0.0 < 3.0 * swish_at(100.0) < swish_at(400.0) < 0.05
 }
