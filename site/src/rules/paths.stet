@@ -137,6 +137,8 @@ pub proof fn best_path_loses_no_more(
   claim found is some(path) and path.loss <= other_path.loss
 
   route_loses_no_more(scape, other, other_path.route)
+
+  // The same goes for its last step, to the phone.
   step_loses_no_more(scape, other, last_leg(other_path.route), phone, phone)
 }
 

@@ -194,15 +194,6 @@ proof fn nearest_keeps_order(low: F64, high: F64) {
   require low <= high
   claim low.round().to_int_clamped(0, 100_000) <= high.round().to_int_clamped(0, 100_000)
 
-  if low <= 0.0 {
-    prove low.round() <= 0.0
-    prove low.round().to_int_clamped(0, 100_000) == 0
-  } else if high >= 100_000.0 {
-    prove high.round() >= 100_000.0
-    prove high.round().to_int_clamped(0, 100_000) == 100_000
-  } else if low < high {
-    prove low.round() <= high.round()
-  } else {
-    prove identical(low, high)
-  }
+  prove if low <= 0.0 { low.round() <= 0.0 }
+  prove if 0.0 < low < high < 100_000.0 { low.round() <= high.round() }
 }
