@@ -83,7 +83,9 @@ fn loss_through(door: Door?) -> F64 {
   doorway_loss + shut_door_loss * (1.0 - (door?.openness() else 1.0))
 }
 
-claim loss_through(none) == 1.5 and loss_through(Door { angle: 0.0 }) == 13.5
+// A shut door costs 13.5 dB, and one that has swung past a right angle costs no more than an arch.
+claim loss_through(Door { angle: 0.0 }) == 13.5
+claim loss_through(Door { angle: 1.58 }) == 1.5 and loss_through(none) == 1.5
 
 pub fn phone_at(house: House, position: Vector) -> Stop {
   Stop { place: :phone, position, from: house.room_at(position), into: none }
