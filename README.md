@@ -28,7 +28,9 @@ needs https, or the loopback address.
 
 ## The rules that it keeps
 
-The proofs are about functions that return. That they never panic or hang is only tested.
+The proofs are about the plain functions in `rules/` and `sound/`, when they return. That the page
+calls them with the right values is only tested. So is that they never hang or panic, except where
+this says otherwise.
 
 **The echo follows the paths that lose least, through the doors as they stand now.** The brief says
 "quietest-loss", which is taken to mean the least loss. Sound goes in straight lines from a radio,
@@ -37,31 +39,57 @@ through the middles of doorways, to the phone.
 - Proved: after every tick, each radio that's on is heard by a real route, and no route of any length
   loses less, given where the doors and the phone are at that tick. A radio has no echo only if it's
   off or has no route, and one that's off never has one. See `paths.stet`, `echo.stet` and `Call.step`.
-- Only tested: which steps sound can take, and what each loses to distance, a door's angle, a corner
-  or furniture. The proof takes those from `soundscape.stet`. Turning a loss into loudness, sound and
-  pictures is only tested too. The dots are measured in turns, so they lag by about ten frames.
+- Proved: an echo's corners are that route's, and its gain is the radio's power less that route's loss.
+- Proved: each doorway's loss comes from its own door, both ways. It's 13.5 dB when that's shut, and
+  1.5 when it's wide open or there's none. Opening any doors further never makes a doorway, a route
+  or an echo lose more. See `soundscape.stet` and `opening_doors_muffles_nothing`.
+- Proved: until she's cut off, the meter is moved on by that tick's loop gain. In the cue for the
+  sound, each radio has its own echo's gain, or zero if it has no echo or she has been cut off, times
+  factors that are the same for every radio. See `Call.gain_from` and `cue.stet`.
+- Only tested: which room a spot is in, where a doorway's middle is and which rooms it joins, and
+  what a step loses to distance, a corner, furniture or a door that's ajar. The proofs take those
+  from the code. So too how the echoes add up to the loop gain, how the meter answers to it, the size
+  of those factors, and turning it all into samples and pictures. The dots are measured in turns, so
+  they lag by about ten frames.
+- Checked on every call: that there's a door or an arch for each doorway.
 
 **Each radio counts as switched off exactly once.**
 
-- Proved: the count always equals the number of radios that are off. One that's off stays off, and
-  keeps its time. A call is never won while a radio is playing, and neither the switches nor the
-  ending change once it has ended. See `switches.stet` and `call.stet`.
-- Only tested: that sliding over a switch presses it, and that the page shows the count.
+- Proved: the count always equals the number of radios that are off. Every radio starts on. During a
+  call, it goes off at the first tick that leaves her within 60 cm of its switch, and at no other.
+  It then stays off, and keeps its time. See `switches.stet` and `call.stet`.
+- Proved: the call is won at the tick when the last radio goes off, even if it would also be lost at
+  that tick, and never while one is playing. Otherwise it ends when the meter has shown four seconds
+  of howl, or else at 90 seconds. After that, neither the switches nor the ending change.
+- Proved: which stars a call earns, and that adding it to the logbook keeps that caller's most stars
+  and shortest time, and changes nobody else's.
+- Only tested: how she moves, how a distance is measured, what the page shows, and what it saves.
 
 **The real output never passes a comfortable volume.**
 
 - Proved: every sample that `Deck.fill` gives the audio device is at most 0.3 of full scale, which is
   about -10 dB. That holds live and in a replay, whatever the volume or the state of the loop, even
-  if that's infinite or not a number. See `deck.stet` and `limit.stet`.
+  if that's infinite or not a number, and `Deck.fill` never panics. See `deck.stet` and `limit.stet`.
+- Proved: every sample in a saved file has the same limit. See `wav.stet`.
 - Checked by the compiler: no file but `speaker.stet` can use the browser's sound.
-- Only tested: that this file plays the deck, and nothing else. `test/real_output.mjs` measures what the
-  built page sends to the loudspeaker during a howl at full volume. Tests also show that a saved file
-  has the same limit, and that a howl in Doris's kitchen is under 9 dB louder than the speech before
-  it. No page can limit the device's own volume knob.
+- Only tested: that this file plays the deck, and nothing else, and that a howl in Doris's kitchen is
+  under 9 dB louder than the speech before it. No page can limit the device's own volume knob.
 
-Everything else is only tested: the sliding, the doors, the controls, the dials, the replay, and
-that a robot can earn three stars in every house. The sound has been measured, but nobody has
-judged it by ear.
+**The player hears what the page shows.** All of this is only tested.
+
+- The slider sets the volume, down to silence. The sound stops for a hold, the help, a change of
+  line, and a replay that's paused or closed. A new call has nothing of the last one in it. A replay
+  is the sound of the live call, and keeps step with its picture after a jump or a pause.
+- `speaker.tests` checks those by listening. The page's orders go through the port `Cable`, where a
+  test puts a real deck that plays by the page's clock. That deck gives each cue exactly one tick, so
+  there the replay matches sample for sample. A real device gets its cues as the frames come.
+- `test/real_output.mjs` covers the rest of the way, by measuring what the built page sends to the
+  loudspeaker: the limit during a howl at full volume and in its replay, the side that the howl is
+  on, and silence at no volume.
+
+Everything else is only tested: the sliding, the doors, the controls, the dials, the voices, the
+bumps and chimes, and that a robot can earn three stars in every house. The sound has been measured,
+but nobody has judged it by ear.
 
 ## How it's made
 
