@@ -51,7 +51,7 @@ through the middles of doorways, to the phone.
   from the code. So too how the echoes add up to the loop gain, how the meter answers to it, the size
   of those factors, and turning it all into samples and pictures. The dots are measured in turns, so
   they lag by about ten frames.
-- Checked on every call: that there's a door or an arch for each doorway.
+- Checked at run time: that there's a door or an arch for each doorway.
 
 **Each radio counts as switched off exactly once.**
 
