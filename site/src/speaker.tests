@@ -136,3 +136,16 @@ test "a new call has nothing of the last one in it, live or in its replay" {
   tab.press("r")
   expect tick_of(first_half_second(listen(1s)), first_call) == 0
 }
+
+test "the help pauses a replay, which can then go on from where it was" {
+  set_time_limit(120s)
+  tab = replay_of_a_howl()
+  live_call = heard_so_far()
+  tab.type("Position", "300")
+  tab.click("How to play")
+  expect falls_silent()
+  tab.click("Got it")
+  expect tab.value("Position") == "300"
+  tab.click("Play")
+  expect_in_step(tab, live_call)
+}
