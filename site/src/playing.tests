@@ -1,12 +1,18 @@
 // Steps and questions that the page tests share.
 import test_tabs { BrowserTab, becomes_true, css, open_tab }
+import ./game { Phase }
 import ./rules/geometry { Vector, point }
 
 pub const plan = css(".plan [role=img]")
 
-pub fn on_air() -> BrowserTab {
+fn first_screen() -> BrowserTab {
   tab = open_tab("/")
   tab.set_frame_rate(12)
+  tab
+}
+
+pub fn on_air() -> BrowserTab {
+  tab = first_screen()
   tab.click("Take the call")
   tab
 }
@@ -74,4 +80,23 @@ pub fn replay_of_a_howl() -> BrowserTab {
   lose_call(tab)
   open_replay(tab)
   tab
+}
+
+// The page just as it comes to this phase.
+pub fn page_in(phase: Phase) -> BrowserTab {
+  match phase {
+    :waiting => first_screen()
+    :on_air => on_air()
+    :paused => {
+      tab = on_air()
+      tab.click("Hold")
+      tab
+    }
+    :ended => {
+      tab = on_air()
+      lose_call(tab)
+      tab
+    }
+    :replaying => replay_of_a_howl()
+  }
 }

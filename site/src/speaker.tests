@@ -1,9 +1,10 @@
 import clock { FakeClock }
 import test_tabs { BrowserTab, open_tab, wait }
+import ./game { Phase }
 import ./listening {
   ToTestDeck, falls_silent, first_half_second, heard_so_far, is_sounding, listen, tick_of,
 }
-import ./playing { lose_call, on_air, open_replay, replay_of_a_howl, start_howl }
+import ./playing { lose_call, on_air, open_replay, page_in, replay_of_a_howl, start_howl }
 import ./sound/ear { loudness }
 
 with test_tabs, Clock = FakeClock {}, Cable = ToTestDeck {}
@@ -148,4 +149,14 @@ test "the help pauses a replay, which can then go on from where it was" {
   expect tab.value("Position") == "300"
   tab.click("Play")
   expect_in_step(tab, live_call)
+}
+
+test "nothing is heard while the help is open, whenever it's asked for and whatever is pressed" {
+  set_time_limit(180s)
+  tab = page_in(Phase.all[each(0..Phase.all.size)])
+  tab.press("?")
+  expect tab.is_visible("Got it") and falls_silent()
+  tab.press("p")
+  tab.press("r")
+  expect falls_silent()
 }
