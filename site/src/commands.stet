@@ -2,6 +2,7 @@
 import widgets/shortcuts
 import ./controls
 import ./game
+import ./replay
 
 pub type Command = hold | start_over | help
 
@@ -26,7 +27,13 @@ pub fn press_key(event: KeyEvent) {
 }
 
 pub fn open_help() {
-  game.pause()
+  match game.phase {
+    :on_air => game.pause()
+    :ended => game.skip_last_words()
+    :replaying => replay.pause()
+    :waiting | :paused => {}
+  }
+
   controls.release_all()
   @is_help_open = true
 }

@@ -60,10 +60,15 @@ pub fn resume() {
 }
 
 // Any last words that haven't been said yet go straight onto the tape.
-pub fn begin_replay() {
+pub fn skip_last_words() {
   if @phase != :ended { return }
   while @is_running { advance() }
   speaker.send(:stop)
+}
+
+pub fn begin_replay() {
+  if @phase != :ended { return }
+  skip_last_words()
   @phase = :replaying
   show_tick(0)
 }

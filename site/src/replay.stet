@@ -26,9 +26,18 @@ pub fn open() {
 }
 
 pub fn play_or_pause() {
+  if @is_rolling { pause() } else { play() }
+}
+
+fn play() {
   if game.call.tick == @last_tick { game.show_tick(0) }
-  @is_rolling = not @is_rolling
-  if @is_rolling { speaker.wake() } else { speaker.send(:stop) }
+  @is_rolling = true
+  speaker.wake()
+}
+
+pub fn pause() {
+  @is_rolling = false
+  speaker.send(:stop)
 }
 
 pub fn jump_to(tick: Int) {
