@@ -88,3 +88,12 @@ test "the host speaks low and she speaks high, with a rest between" {
   expect [cues[4].mouth, cues[120].mouth, cues[140].mouth] == [:oh, :resting, :eh]
   expect 105.0 < cues[4].pitch < 140.0 and 235.0 < cues[140].pitch < 300.0
 }
+
+test "her socks aren't heard once the news has begun, though she's still sliding" {
+  house = samples.two_rooms()
+  var call = Call(house)
+  for _ in 0..5370 { call.step(house, Vector {}) }
+  while call.ending is none { call.step(house, point(0.0, 1.0)) }
+  expect call.ending?.outcome == :out_of_time and call.body.velocity.length() > 250.0
+  expect cue_for(doris, call).speed == 0.0
+}
