@@ -23,6 +23,7 @@ pub data Cue {
 
 pub fn cue_for(caller: Caller, call: Call) -> Cue {
   claim any scale: F64 { are_scaled_by(scale, result.pickups, call) }
+  claim if call.ending?.outcome is some(:cut_off | :out_of_time) { is_house_unheard(result) }
 
   cue = Cue {
     pickups: pickups_in(call),
@@ -34,6 +35,13 @@ pub fn cue_for(caller: Caller, call: Call) -> Cue {
   speech = caller.speech_in(call) else return cue
   pitch = if speech.line.speaker == :host { host_pitch } else { caller.pitch }
   Cue { ..cue, mouth: mouth_for(speech.letter() else ' '), pitch: pitch * intonation(speech) }
+}
+
+// No radio, sock, bump or switch comes down the line.
+spec fn is_house_unheard(cue: Cue) -> Bool {
+  cue.speed == 0.0
+    and every pickup in cue.pickups { pickup.gain == 0.0 }
+    and every effect in cue.effects { effect is :hang_up }
 }
 
 // Each radio sounds as loud as its own echo, times a number that's the same for them all.
