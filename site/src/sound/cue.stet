@@ -28,7 +28,7 @@ pub fn cue_for(caller: Caller, call: Call) -> Cue {
   cue = Cue {
     pickups: pickups_in(call),
     swell: call.feedback.swell(),
-    speed: call.body.velocity.length(),
+    speed: if call.is_connected() { call.body.velocity.length() } else { 0.0 },
     effects: effects_in(call),
   }
 
@@ -57,8 +57,8 @@ fn pickups_in(call: Call) -> List<Pickup> {
   claim any factor: F64 { are_scaled_by(factor, result, call) }
 
   gains = List.filled_by(call.echoes.size, radio => call.gain_from(radio))
-  total = gains.sum()
-  scale = if total > 0.0 { min(call.loop_gain(), highest_gain) / total } else { 0.0 }
+  is_any_heard = gains.any(gain => gain > 0.0)
+  scale = if is_any_heard { min(call.loop_gain(), highest_gain) / gains.sum() } else { 0.0 }
   List.filled_by(gains.size, radio => Pickup {
     gain: gains[radio] * scale,
     pan: pan_of(call.echoes[radio]),
@@ -73,13 +73,15 @@ fn pan_of(heard: Echo?) -> F64 {
 }
 
 fn effects_in(call: Call) -> List<Effect> {
-  var effects = List<Effect>()
-  if call.wall_bump > softest_bump and call.is_connected() { effects.push(:thump(call.wall_bump)) }
-  if call.door_bump > softest_bump and call.is_connected() { effects.push(:knock(call.door_bump)) }
-  if call.switches.off_at.has(call.tick) { effects.push(:switch(call.switches.off_count)) }
-  if call.ending?.tick == call.tick {
-    effects.push(if call.is_connected() { :fanfare } else { :hang_up })
+  has_just_ended = call.ending?.tick == call.tick
+  if not call.is_connected() {
+    return if has_just_ended { [:hang_up] } else { [] }
   }
 
+  var effects = List<Effect>()
+  if call.wall_bump > softest_bump { effects.push(:thump(call.wall_bump)) }
+  if call.door_bump > softest_bump { effects.push(:knock(call.door_bump)) }
+  if call.switches.off_at.has(call.tick) { effects.push(:switch(call.switches.off_count)) }
+  if has_just_ended { effects.push(:fanfare) }
   effects
 }
