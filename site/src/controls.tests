@@ -72,3 +72,12 @@ test "leaving the tab puts her on hold, and lets go of the keys" {
   wait(1s)
   expect her_position(tab) == start
 }
+
+test "a key that's pressed while she's on hold pushes her as soon as she's back" {
+  tab = on_air()
+  tab.press("p")
+  tab.key_down("up")
+  tab.press("p")
+  wait(500ms)
+  expect her_position(tab).y < start.y - 30.0
+}
