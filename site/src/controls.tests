@@ -1,5 +1,5 @@
 import test_tabs { wait }
-import ./playing { her_position, on_air, plan }
+import ./playing { her_position, on_air, page_in, plan }
 
 with test_tabs
 
@@ -80,4 +80,41 @@ test "a key that's pressed while she's on hold pushes her as soon as she's back"
   tab.press("p")
   wait(500ms)
   expect her_position(tab).y < start.y - 30.0
+}
+
+type Key = up | down | left | right | w | a | s | d
+type Move = press_or_let_go(Key) | hold_or_go_on | start_call
+
+test "she's pushed the way that the keys which are down point, whenever they went down" (
+  moves: [Move; 10],
+) {
+  set_time_limit(240s)
+  tab = page_in(:waiting)
+  var down = Set<Key>()
+  for move in moves[..] + [Move.start_call] {
+    match move {
+      :press_or_let_go(key) if down.has(key) => {
+        tab.key_up(key.name)
+        down.swap_remove(key)
+      }
+      :press_or_let_go(key) => {
+        tab.key_down(key.name)
+        down.add(key)
+      }
+      :hold_or_go_on => tab.press("p")
+      :start_call => if tab.is_visible("Take the call") {
+        tab.click("Take the call")
+      } else {
+        tab.press("r")
+      }
+    }
+  }
+
+  var push = Vector {}
+  if down.has(:up) or down.has(:w) { push.y -= 1.0 }
+  if down.has(:down) or down.has(:s) { push.y += 1.0 }
+  if down.has(:left) or down.has(:a) { push.x -= 1.0 }
+  if down.has(:right) or down.has(:d) { push.x += 1.0 }
+  wait(300ms)
+  expect (her_position(tab) - start).with_length(1.0).distance_to(push.with_length(1.0)) < 1e-6
 }
