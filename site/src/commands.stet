@@ -16,7 +16,11 @@ var listener = shortcuts.Listener()
 pub var is_help_open = false
 
 pub fn press_key(event: KeyEvent) {
-  if game.phase is :on_air | :ended { controls.hold_key(event) }
+  if controls.is_for_steering(event) {
+    controls.hold_key(event)
+    if game.phase is :on_air | :ended { event.prevent_default() }
+  }
+
   if event.repeat { return }
   match @listener.press(event, all) {
     some(:hold) => if game.phase == :paused { game.resume() } else { game.pause() }

@@ -37,19 +37,18 @@ pub fn steering_for(body: Body) -> Vector {
 
 fn along_keys() -> Vector {
   var total = Vector {}
-  for code in @held_keys {
-    if side_for(code) is some(side) { total += point(side.x, side.y) }
+  for side in Side.all {
+    if @held_keys.any(code => side_for(code) == side) { total += point(side.x, side.y) }
   }
 
   total
 }
 
-pub fn hold_key(event: KeyEvent) {
-  if side_for(event.code) is none or event.ctrl or event.alt or event.meta { return }
-  event.prevent_default()
-  @held_keys.add(event.code)
+pub fn is_for_steering(event: KeyEvent) -> Bool {
+  side_for(event.code) is not none and not (event.ctrl or event.alt or event.meta)
 }
 
+pub fn hold_key(event: KeyEvent) { @held_keys.add(event.code) }
 pub fn release_key(event: KeyEvent) { @held_keys.swap_remove(event.code) }
 
 pub fn press_pointer(event: PointerEvent) {

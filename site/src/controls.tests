@@ -1,3 +1,4 @@
+import random
 import test_tabs { wait }
 import ./playing { her_position, on_air, page_in, plan }
 
@@ -82,39 +83,45 @@ test "a key that's pressed while she's on hold pushes her as soon as she's back"
   expect her_position(tab).y < start.y - 30.0
 }
 
+test "two keys for the same way push no harder than one" {
+  tab = on_air()
+  for key in ["a", "left", "d"] { tab.key_down(key) }
+  wait(300ms)
+  expect her_position(tab) == start
+}
+
 type Key = up | down | left | right | w | a | s | d
-type Move = press_or_let_go(Key) | hold_or_go_on | start_call
 
-test "she's pushed the way that the keys which are down point, whenever they went down" (
-  moves: [Move; 10],
-) {
-  set_time_limit(240s)
-  tab = page_in(:waiting)
-  var down = Set<Key>()
-  for move in moves[..] + [Move.start_call] {
-    match move {
-      :press_or_let_go(key) if down.has(key) => {
-        tab.key_up(key.name)
-        down.swap_remove(key)
-      }
-      :press_or_let_go(key) => {
-        tab.key_down(key.name)
-        down.add(key)
-      }
-      :hold_or_go_on => tab.press("p")
-      :start_call => if tab.is_visible("Take the call") {
-        tab.click("Take the call")
-      } else {
-        tab.press("r")
-      }
-    }
-  }
-
+fn push_of(down: Set<Key>) -> Vector {
   var push = Vector {}
   if down.has(:up) or down.has(:w) { push.y -= 1.0 }
   if down.has(:down) or down.has(:s) { push.y += 1.0 }
   if down.has(:left) or down.has(:a) { push.x -= 1.0 }
   if down.has(:right) or down.has(:d) { push.x += 1.0 }
-  wait(300ms)
-  expect (her_position(tab) - start).with_length(1.0).distance_to(push.with_length(1.0)) < 1e-6
+  push.with_length(1.0)
+}
+
+// Opening a page is slow, so this draws one long run of moves.
+test "she's pushed the way that the keys which are down point, whenever they went down" {
+  set_time_limit(240s)
+  tab = page_in(:waiting)
+  var down = Set<Key>(), rng = random.new(1)
+  for round in 0..80 {
+    for _ in 0..=rng.below(4) {
+      key = Key.all[rng.below(Key.all.size)]
+      if down.has(key) {
+        tab.key_up(key.name)
+        down.swap_remove(key)
+      } else {
+        tab.key_down(key.name)
+        down.add(key)
+      }
+
+      if rng.below(3) == 0 { tab.press("p") }
+    }
+
+    if round == 0 { tab.click("Take the call") } else { tab.press("r") }
+    wait(300ms)
+    expect (her_position(tab) - start).with_length(1.0).distance_to(push_of(down)) < 1e-6
+  }
 }
