@@ -1,5 +1,5 @@
 import test_tabs { css, wait }
-import ./playing { her_position, on_air }
+import ./playing { her_position, on_air, page_in }
 import ./rules/geometry { point }
 
 with test_tabs
@@ -34,4 +34,18 @@ test "the arrow keys steer, and don't change lines, after a call is resumed from
   tab.key_down("right")
   wait(300ms)
   expect tab.texts(css(".lamp")) == ["On air"] and her_position(tab).x > 400.0
+}
+
+test "steering doesn't throw the call away after a click on her own line" {
+  tab = on_air()
+  tab.click("Doris Line 1")
+  tab.press("right")
+  expect tab.texts(css(".lamp")) == ["On air"]
+}
+
+test "an arrow key turns the volume down once the call is over" {
+  set_time_limit(120s)
+  tab = page_in(:ended)
+  tab.press_in("Volume", "left")
+  expect tab.value("Volume") == "75"
 }
