@@ -45,7 +45,13 @@ view Scene() {
     Window.focus("scene")
   }
 
-  <div id="scene" class="scene" tabindex="-1">
+  // A player may still be steering while a card has the focus, and that mustn't scroll the page.
+  <div
+    id="scene"
+    class="scene"
+    tabindex="-1"
+    on.keydown={if controls.is_for_steering(event) { event.prevent_default() }}
+  >
     <Stage caller={game.caller} call={game.call} outfit={game.line}/>
     if game.phase == :paused { <PauseCard/> }
     if game.phase == :ended and game.call.ending is some(ending) {

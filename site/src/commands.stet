@@ -18,7 +18,7 @@ pub var is_help_open = false
 pub fn press_key(event: KeyEvent) {
   if controls.is_for_steering(event) {
     controls.hold_key(event)
-    if game.phase is :on_air | :ended { event.prevent_default() }
+    if game.phase == :on_air { event.prevent_default() }
   }
 
   if event.repeat { return }

@@ -6,6 +6,7 @@ import ../rules/ticks { clock }
 
 const lines = List.filled_by(callers.size, line => line)
 
+// During a call, a click doesn't give it the focus, since the next arrow key would change lines.
 pub view Switchboard() {
   <tabs.Tabs
     id="lines"
@@ -14,6 +15,7 @@ pub view Switchboard() {
     items={lines}
     selected={game.line}
     on.select={game.choose_line(value)}
+    on.mousedown={if game.phase == :on_air { event.prevent_default() }}
   >
     view label(line) { <Line line={line}/> }
   </tabs.Tabs>
