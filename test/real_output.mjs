@@ -3,47 +3,11 @@
 // call. It measures everything that's connected to the loudspeaker. Page tests listen to a deck of
 // their own, so only this covers the way from the page to the audio thread, and out.
 import assert from "node:assert/strict";
-import { setTimeout as sleep } from "node:timers/promises";
-import { withTab } from "./support/chromium.mjs";
+import { button, withPage } from "./support/page.mjs";
 
 const ceiling = Math.fround(0.3);
 
-// This runs in the page, before the page's own script. It notes what's connected, the peak of each
-// block of sound, and each channel's energy.
-function tapLoudspeaker() {
-  window.sources = [];
-  window.peaks = [];
-  window.energy = [0, 0];
-  const connect = AudioNode.prototype.connect;
-  let meter;
-  AudioNode.prototype.connect = function (target, ...rest) {
-    if (target instanceof AudioDestinationNode) {
-      window.sources.push(this.constructor.name);
-      meter ??= this.context.createScriptProcessor(4096, 2, 2);
-      meter.onaudioprocess = ({ inputBuffer }) => {
-        const channels = [0, 1].map((side) => [...inputBuffer.getChannelData(side)]);
-        window.peaks.push(Math.max(...channels.flat().map(Math.abs)));
-        channels.forEach((samples, side) => (window.energy[side] += Math.hypot(...samples) ** 2));
-      };
-      connect.call(this, meter);
-      connect.call(meter, target);
-    }
-    return connect.call(this, target, ...rest);
-  };
-}
-
-await withTab(process.env.SITE, async (send, url) => {
-  const run = async (expression) =>
-    (await send("Runtime.evaluate", { expression, userGesture: true, returnByValue: true })).result.value;
-  const until = async (condition) => {
-    for (let tries = 0; !(await run(condition)); tries++) {
-      assert(tries < 1200, `never true: ${condition}`);
-      await sleep(100);
-    }
-  };
-  const button = (label) => `[...document.querySelectorAll("button")].find(it => it.textContent == "${label}")`;
-  const sendKey = (type, key, keyCode) =>
-    send("Input.dispatchKeyEvent", { type, key, code: key, windowsVirtualKeyCode: keyCode });
+await withPage(async ({ run, until, click, sendKey }) => {
   const pressOnVolume = async (key, keyCode) => {
     await run(`document.querySelector("[aria-label=Volume]").focus()`);
     await sendKey("rawKeyDown", key, keyCode);
@@ -57,12 +21,8 @@ await withTab(process.env.SITE, async (send, url) => {
     assert(peak <= ceiling, "the howl should be comfortable");
   };
 
-  await send("Page.enable");
-  await send("Page.addScriptToEvaluateOnNewDocument", { source: `(${tapLoudspeaker})()` });
-  await send("Page.navigate", { url });
-  await until(`!!${button("Take the call")}`);
   await pressOnVolume("End", 35);
-  await run(`${button("Take the call")}.click()`);
+  await click("Take the call");
 
   // Going straight up pins her beside the kitchen radio, and misses its switch.
   await sendKey("rawKeyDown", "ArrowUp", 38);
@@ -72,13 +32,12 @@ await withTab(process.env.SITE, async (send, url) => {
   const [left, right] = await run("energy");
   assert(left > 1.5 * right, "the howl should come from her left, where the radio is");
 
-  await run(`${button("Hear the broadcast")}.click()`);
+  await click("Hear the broadcast");
   await until(`!!document.querySelector("[aria-label=Play]")`);
   await checkPeak("replay");
 
-  await run(`${button("Done")}.click()`);
-  await until(`!!${button("Try again")}`);
-  await run(`${button("Try again")}.click()`);
+  await click("Done");
+  await click("Try again");
   await until("peaks.at(-1) > 0");
   await pressOnVolume("Home", 36);
   await untilSilent();
