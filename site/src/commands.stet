@@ -15,10 +15,12 @@ pub const all: List<shortcuts.Command<Command>> = [
 var listener = shortcuts.Listener()
 pub var is_help_open = false
 
+// A key that steers is never a shortcut too. On some keyboards, the one in S's place types R.
 pub fn press_key(event: KeyEvent) {
   if controls.is_for_steering(event) {
     controls.hold_key(event)
     if game.phase == :on_air { event.prevent_default() }
+    return
   }
 
   if event.repeat { return }
