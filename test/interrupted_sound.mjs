@@ -1,6 +1,7 @@
 #!/usr/bin/env node
 // While a phone is using its loudspeaker for something else, it suspends a page's sound, and refuses
 // to resume it. This does the same to the built page, and listens for the sound to come back.
+import assert from "node:assert/strict";
 import { withPage } from "./support/page.mjs";
 
 // This runs in the page.
@@ -18,21 +19,49 @@ function actLikePhone() {
 
 const warning = `document.querySelector(".alert")?.textContent`;
 
-await withPage(async ({ run, until, click }) => {
+await withPage(async ({ run, until, click, sendKey }) => {
+  // The meter's first few blocks may be from before.
+  const isHeard = "peaks.slice(3).some(peak => peak > 0)";
   const untilHeard = async () => {
     await run("peaks.splice(0)");
-    await until("peaks.slice(3).some(peak => peak > 0)");
+    await until(`${isHeard} && !${warning}`);
+  };
+  const clickWhileBusy = async (label) => {
+    await run("interrupt()");
+    await click(label);
+    await until(`!!${warning}`);
+    assert.doesNotMatch(await run(warning), /https/, "the warning shouldn't blame the address");
+    await run("isBusy = false");
+  };
+  const checkRecovery = async (refused, stop, start) => {
+    await clickWhileBusy(refused);
+    await click(stop);
+    await click(start);
+    await untilHeard();
   };
 
   await run(`(${actLikePhone})()`);
   await click("Take the call");
   await untilHeard();
+  for (const label of ["Back on the air", "Start over"]) {
+    await click("Hold");
+    await checkRecovery(label, "Hold", "Back on the air");
+  }
+
+  await sendKey("rawKeyDown", "ArrowUp", 38);
+  await until(`document.body.textContent.includes("The host hung up")`);
+  await sendKey("keyUp", "ArrowUp", 38);
+  await checkRecovery("Hear the broadcast", "Pause", "Play");
+  await click("Pause");
+  await checkRecovery("Play", "Pause", "Play");
+
+  await click("Done");
+  await clickWhileBusy("Try again");
+  await run(`document.querySelector("[aria-label=Volume]").focus()`);
+  await sendKey("rawKeyDown", "Home", 36);
   await click("Hold");
-  await run("interrupt()");
+  await run("peaks.splice(0)");
   await click("Back on the air");
-  await until(`!!${warning}`);
-  await click("Hold");
-  await run("isBusy = false");
-  await click("Back on the air");
-  await untilHeard();
+  await until("peaks.length > 15");
+  assert(!(await run(isHeard)), "a volume that was set during an interruption should hold");
 });
