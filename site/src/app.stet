@@ -26,6 +26,10 @@ view Page() {
       <p class="alert warning">
         "This browser can't make the sound here, which needs https. You can still play by eye."
       </p>
+    } else if speaker.is_interrupted {
+      <p class="alert warning">
+        "The sound was interrupted. To try it again, pause and then go on."
+      </p>
     }
     <main><tabs.Panel id="lines"><Scene/><Desk/></tabs.Panel></main>
     <Dials

@@ -8,6 +8,7 @@ import ./sound/deck { Deck, Order }
 var audio: AudioContext? = none
 var orders = List<Order>()
 pub var is_unavailable = false
+pub var is_interrupted = false
 
 live saved_volume = storage.slot("volume", 80)
 pub live volume = @saved_volume.value.clamp(0, 100)
@@ -24,11 +25,13 @@ pub fn wake() {
   if @audio is some(context) { resume(context) } else { @audio = AudioContext() }
 }
 
-// A phone suspends a page's sound when it's interrupted.
+// A phone suspends a page's sound when it's interrupted, and may refuse to resume it until that's
+// over.
 action resume(context: AudioContext) {
   restart if running
 
-  await context.resume() catch _ { @is_unavailable = true }
+  @is_interrupted = false
+  await context.resume() catch _ { @is_interrupted = true }
 }
 
 // Orders reach the deck by a port, so that a page test can put a deck of its own there, and listen.
