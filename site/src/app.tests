@@ -1,5 +1,5 @@
 import test_tabs { becomes_true, css, open_tab, wait }
-import ./playing { her_position, lead_through, loiter_by_radio, on_air, winning_route }
+import ./playing { her_position, lead_through, loiter_by_radio, on_air, page_in, winning_route }
 
 with test_tabs
 
@@ -87,4 +87,11 @@ test "on a small laptop or a tablet, the masthead keeps to one row and the desk 
   tab.resize(width, height)
   desk = tab.bounding_box(css(".desk"))
   expect tab.bounding_box(css(".masthead")).height < 60.0 and desk.y + desk.height <= F64(height)
+}
+
+test "on a phone that's held sideways, the switches at the top of the house are in view" {
+  tab = page_in(:waiting)
+  tab.resize(740, 360)
+  tab.click("Take the call")
+  expect tab.bounding_boxes(css(".switch")).all(box => box.y >= 0.0)
 }
