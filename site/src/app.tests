@@ -1,4 +1,4 @@
-import test_tabs { becomes_true, css, open_tab, wait }
+import test_tabs { BoundingBox, becomes_true, css, open_tab, wait }
 import ./playing { her_position, lead_through, loiter_by_radio, on_air, page_in, winning_route }
 
 with test_tabs
@@ -94,4 +94,41 @@ test "on a phone that's held sideways, the switches at the top of the house are 
   tab.resize(740, 360)
   tab.click("Take the call")
   expect tab.bounding_boxes(css(".switch")).all(box => box.y >= 0.0)
+}
+
+// These are on both sides of each width at which the layout changes.
+const window_widths = [320, 480, 560, 561, 667, 760, 761, 980, 981, 1400]
+const window_heights = [320, 360, 480, 570, 900]
+
+fn is_between(box: BoundingBox, top: F64, bottom: F64) -> Bool {
+  top - 1.0 <= box.y and box.y + box.height <= bottom + 1.0
+}
+
+test "in a window of any shape, a call begins with the house in view from top to bottom" {
+  set_time_limit(240s)
+  tab = page_in(:waiting)
+  for width in window_widths {
+    for height in window_heights {
+      tab.resize(width, height)
+      tab.click("Marge Line 2")
+      tab.click("Doris Line 1")
+      tab.click("Take the call")
+      expect is_between(tab.bounding_box(css(".scene")), 0.0, F64(height))
+      expect not tab.overflows_horizontally(css("html"))
+    }
+  }
+}
+
+test "in a window of any shape, the house has room for the result's words and buttons" {
+  set_time_limit(240s)
+  tab = on_air()
+  lead_through(tab, winning_route)
+  for width in window_widths {
+    for height in window_heights {
+      tab.resize(width, height)
+      scene = tab.bounding_box(css(".scene"))
+      parts = tab.bounding_boxes(css(".notice :is(h2, button)"))
+      expect parts.all(box => is_between(box, scene.y, scene.y + scene.height))
+    }
+  }
 }
