@@ -38,7 +38,7 @@ main button:not(.primary):hover { background: #385361; }
 .volume { display: flex; align-items: center; gap: 0.4rem; }
 .volume input { width: 5.5rem; min-width: 0; }
 .alert { grid-column: 1 / -1; }
-.scene { position: relative; overflow: clip; outline: none; }
+.scene { position: relative; container-type: inline-size; overflow: clip; outline: none; }
 .desk { display: flex; flex-wrap: wrap; align-items: center; gap: 0.25rem 1rem; min-height: 7rem; padding-inline: 2.8%; }
 .desk > :first-child { flex: 1; }
 
@@ -48,7 +48,14 @@ main button:not(.primary):hover { background: #385361; }
 }
 
 @media (max-width: 760px) {
-  .studio { grid-template-columns: minmax(0, 1fr); align-content: start; padding-inline: 0; }
+  /* A finger on the house steers and can't scroll, so the house has to fit in the window. */
+  .studio {
+    --widest-house: max(30rem, 100dvh * 1500 / 950);
+    grid-template-columns: minmax(0, var(--widest-house));
+    align-content: start;
+    padding-inline: 0;
+  }
+
   .masthead { gap: 0.4rem; padding-inline: 0.75rem; }
   .masthead h1 { font-size: 1.15rem; }
   .volume input { width: 4rem; }

@@ -7,5 +7,8 @@
 
 /* A phone shows part of the house, and follows her across it. */
 @media (max-width: 560px) {
-  .plan { width: 160%; translate: clamp(-37.5%, 31.25% - var(--across) * 100%, 0%); }
+  .plan {
+    width: min(160%, var(--widest-house));
+    translate: clamp(100cqw - 100%, 50cqw - var(--across) * 100%, 0%);
+  }
 }
