@@ -71,6 +71,10 @@ pub fn Call.step(edit self, house: House, steering: Vector) {
     identical(@feedback, (old @feedback).gone_round(@loop_gain()))
   }
 
+  // Only a howl uses up the host's patience, even at the tick when she's cut off.
+  claim @feedback.howled_ticks
+    == old @feedback.howled_ticks + (if @feedback.is_howling() { 1 } else { 0 })
+
   is_live = @ending is none
   @tick += 1
   @move(house, if is_live { steering } else { Vector {} })
@@ -141,7 +145,8 @@ pub fn Call.ticks_taken(self) -> Int { @ending?.tick else @tick }
 
 // How much of what goes out on the air comes back through this radio.
 pub fn Call.gain_from(self, radio: Int) -> F64 {
-  claim if @is_connected() and @echoes.get(radio) is some(some(heard)) {
+  spec is_lost = @ending?.outcome is some(:cut_off | :out_of_time)
+  claim if not is_lost and @echoes.get(radio) is some(some(heard)) {
     identical(result, heard.gain * @boost())
   } else {
     result == 0.0

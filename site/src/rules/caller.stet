@@ -25,6 +25,11 @@ pub fn Caller.stars_for(self, call: Call) -> List<Star> {
   claim result.has(:in_time)
     == (is_won and call.ending is some(end) and end.tick <= @par_seconds * 60)
 
+  // The logbook counts them, so none may be there twice.
+  claim every later in 0..result.size {
+    every earlier in 0..later { result[earlier] != result[later] }
+  }
+
   if call.ending?.outcome != :cleared { return [] }
   Star.all.filter(star => match star {
     :all_off => true
