@@ -1,19 +1,21 @@
 import ../callers/doris { doris }
+import ../callers/lineup { callers }
 import ../callers/robot
 import ../rules/call { Call }
+import ../rules/caller { Caller }
 import ../rules/geometry { Vector, point }
-import ../rules/house { House }
+import ../rules/house { House, Radio }
 import ./cue { cue_for }
 import ./ear { loudness, purity }
 import ./effects { Effect }
 import ./signal { sample_rate }
 
-fn standing_at(start: Vector, seconds: Int) -> List<Cue> {
-  house = House { ..doris.house, start }
+fn standing_at(caller: Caller, start: Vector, seconds: Int) -> List<Cue> {
+  house = House { ..caller.house, start }
   var call = Call(house)
   List.filled_by(seconds * 60, _ => {
     call.step(house, Vector {})
-    cue_for(doris, call)
+    cue_for(caller, call)
   })
 }
 
@@ -23,7 +25,7 @@ fn second(samples: [F32], index: Int) -> List<F64> {
 
 test "beside a radio, speech swells by under 9 dB into a howl, until she's cut off" {
   set_time_limit(120s)
-  samples = record(standing_at(point(370.0, 100.0), 10))
+  samples = record(standing_at(doris, point(370.0, 100.0), 10))
   expect purity(second(samples, 0), 800.0) < 0.1
   expect purity(second(samples, 5), 800.0) > 0.8
   expect loudness(second(samples, 5)) > 2.0 * loudness(second(samples, 0))
@@ -70,4 +72,19 @@ fn swish_at(speed: F64) -> F64 { loudness(second(record(List.filled(60, Cue { sp
 
 test "her socks swish louder as she speeds up, and not at all when she's still" {
   expect swish_at(0.0) == 0.0 and 0.0 < 3.0 * swish_at(100.0) < swish_at(400.0) < 0.05
+}
+
+test "a howl is held to the same loudness in every house" {
+  set_time_limit(120s)
+  caller = callers[each(0..callers.size)]
+
+  // She stands beside the strongest radio, and the switches have been moved out of her reach.
+  set = caller.house.radios.max_by(it => it.model.power) else panic("every house has a radio")
+  beside = set.position + (set.switch - set.position).with_length(60.0)
+  radios = caller.house.radios.map(it => Radio { ..it, switch: Vector {} })
+  helpless = Caller { ..caller, house: House { ..caller.house, radios } }
+  samples = record(standing_at(helpless, beside, 6))
+  expect purity(second(samples, 5), 800.0) > 0.8
+  expect loudness(second(samples, 5)).is_near(0.35, 0.005)
+  for index in 0..5 { expect loudness(second(samples, index)) < 0.365 }
 }
