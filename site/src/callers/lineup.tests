@@ -1,3 +1,4 @@
+import random
 import ../rules/call { Call }
 import ../rules/geometry { Vector, point }
 import ../rules/house { House, radio }
@@ -44,6 +45,32 @@ test "however she's steered, she stays indoors and out of the furniture" (
       call.step(house, point(F64(x), F64(y)))
       expect house.room_at(call.body.position) is not none
       expect obstacles.all(it => it.distance_to(call.body.position) > body_radius / 2.0)
+    }
+  }
+}
+
+test "however she charges at a door, she never goes through its leaf" {
+  set_time_limit(120s)
+  house = house_without_sound(each(0..callers.size))
+  var rng = random.new(1)
+  for index, way in house.doorways {
+    degrees = way.door else continue
+    across = (way.latch - way.hinge).sideways().with_length(60.0)
+    start = if degrees > 0.0 { way.middle() - across } else { way.middle() + across }
+    var call = Call(House { ..house, start })
+    for _ in 0..80 {
+      aim = way.hinge + point(rng.float() - 0.5, rng.float() - 0.5) * 400.0
+      for _ in 0..60 {
+        call.step(house, aim - call.body.position)
+        door = call.doors[index] else panic("this doorway has a door")
+        leaf = (way.latch - way.hinge).turned(door.angle)
+
+        // She moves under 9 cm in a tick, so she can't cross it without coming this close.
+        for tenths in 0..=10 {
+          spot = way.hinge + leaf * (F64(tenths) / 10.0)
+          expect spot.distance_to(call.body.position) > body_radius / 2.0
+        }
+      }
     }
   }
 }
