@@ -3,7 +3,8 @@ stet 56 sha384:658c0ceddce032c2ec93ad0d6c2df790ca35b82e3f3ce2910de0543e517042ed5
 // The sites that the page may load from or send to. It checks each address against this as it runs (stet doc NEEDS, Pages).
 limits site
   may connect to self
-  // Nothing else can make a sound, so nothing gets round the volume limit.
+  // No other code can make a sound, to get round the volume limit. This doesn't cover tags such as
+  // <audio>, which test/no_sounding_tags.mjs looks for.
   only site/src/speaker may use Media
 
 ui site/
