@@ -18,7 +18,10 @@ needs https, or the loopback address.
 ## How to play
 
 - Steer with the arrow keys or W A S D, hold the mouse where she should go, or drag a finger.
-  P puts her on hold, R starts over, and ? shows the help.
+  P puts her on hold, R starts over, and ? shows the help. W A S D go by their places on any
+  keyboard, and only ever steer, so on Colemak, start over by the button.
+- During a call the arrows are for steering. To set the volume by keyboard then, use Page Up, Page
+  Down, Home or End on its slider.
 - Socks have no brakes, but rugs grip. Doors swing either way when they're bumped.
 - The dots on the floor are the sound, and among red ones the echo keeps growing. Furniture, corners
   and shut doors give shelter. The engineer slowly turns her up, so the red spreads.
@@ -43,9 +46,10 @@ through the middles of doorways, to the phone.
 - Proved: each doorway's loss comes from its own door, both ways. It's 13.5 dB when that's shut, and
   1.5 when it's wide open or there's none. Opening any doors further never makes a doorway, a route
   or an echo lose more. See `soundscape.stet` and `opening_doors_muffles_nothing`.
-- Proved: until she's cut off, the meter is moved on by that tick's loop gain. In the cue for the
-  sound, each radio has its own echo's gain, or zero if it has no echo or she has been cut off, times
+- Proved: until she's cut off, by the host or the news, the meter is moved on by that tick's loop
+  gain. In the cue for the sound, each radio has its own echo's gain, or zero if it has no echo, times
   factors that are the same for every radio. See `Call.gain_from` and `cue.stet`.
+- Proved: once she's cut off, the cue has no radio, sock, bump or switch in it.
 - Only tested: which room a spot is in, where a doorway's middle is and which rooms it joins, and
   what a step loses to distance, a corner, furniture or a door that's ajar. The proofs take those
   from the code. So too how the echoes add up to the loop gain, how the meter answers to it, the size
@@ -71,9 +75,12 @@ through the middles of doorways, to the phone.
   about -10 dB. That holds live and in a replay, whatever the volume or the state of the loop, even
   if that's infinite or not a number, and `Deck.fill` never panics. See `deck.stet` and `limit.stet`.
 - Proved: every sample in a saved file has the same limit. See `wav.stet`.
-- Checked by the compiler: no file but `speaker.stet` can use the browser's sound.
-- Only tested: that this file plays the deck, and nothing else, and that a howl in Doris's kitchen is
-  under 9 dB louder than the speech before it. No page can limit the device's own volume knob.
+- Checked by the compiler: no file but `speaker.stet` can call the browser's sound functions.
+- Only tested: that this file plays the deck, and nothing else, and that no view has a tag such as
+  `<audio>`, which the compiler would allow.
+- Only tested: how loud it seems, since the proved limit is on peaks. A howl is equally loud in every
+  house, and in Doris's kitchen it's under 9 dB louder than the speech before it. No page can limit
+  the device's own volume knob.
 
 **The player hears what the page shows.** All of this is only tested.
 
@@ -86,6 +93,8 @@ through the middles of doorways, to the phone.
 - `test/real_output.mjs` covers the rest of the way, by measuring what the built page sends to the
   loudspeaker: the limit during a howl at full volume and in its replay, the side that the howl is
   on, and silence at no volume.
+- If the browser refuses to resume the sound, as a busy phone may, the page says so, and tries again
+  whenever a call or a replay starts or goes on. `test/interrupted_sound.mjs` simulates that.
 
 Everything else is only tested: the sliding, the doors, the controls, the dials, the voices, the
 bumps and chimes, and that a robot can earn three stars in every house. The sound has been measured,
