@@ -18,8 +18,8 @@ needs https, or the loopback address.
 ## How to play
 
 - Steer with the arrow keys or W A S D, hold the mouse where she should go, or drag a finger.
-  P puts her on hold, R starts over, and ? shows the help. W A S D go by their places on any
-  keyboard, and only ever steer, so on Colemak, start over by the button.
+  P puts her on hold or pauses a replay, R starts over, and ? shows the help. W A S D go by their
+  places on any keyboard, and only ever steer, so on Colemak, start over by the button.
 - During a call the arrows are for steering. To set the volume by keyboard then, use Page Up, Page
   Down, Home or End on its slider.
 - Socks have no brakes, but rugs grip. Doors swing either way when they're bumped.
@@ -28,6 +28,29 @@ needs https, or the loopback address.
 - The host hangs up after four seconds of howl in all, and the news comes on after 90 seconds.
 - Switching everything off earns a star. Doing it without a howl earns another, and so does doing it
   quickly. The browser remembers each caller's most stars and shortest time.
+
+## The overnight show
+
+A show is five calls in a row, with the lights out. Its number, from 1 to 99999999, alone decides the
+houses, which have three to six rooms, and 4, 5, 6, 7 and 8 radios. She can always slide to every
+switch. The page offers today's local date. Spaces round a number, and zeros before it, are ignored.
+
+- Her torch reaches 250 cm, within her own room, and the dots show only there. A radio is found once
+  it or its switch is in the torchlight, and none starts found. Each playing radio has a mark beside
+  her, which points to where its echo arrives from, and grows with its loudness. The lights come on
+  when a call ends.
+- Each call has its own 90 seconds, and the engineer starts each 1 dB higher than the last.
+- The host's four seconds of patience are for the whole show. A call that's cleared without a howl
+  gives one back, up to four. Howl at the tick of the last switch counts, and later howl doesn't.
+  With no patience left, he hangs up at the first tick of howl. A lost call ends the show.
+- R starts the whole show over, and takes its first call at once. A change of line abandons it.
+  Neither records the call that it cuts short.
+- The score counts each radio that's switched off exactly once, with the time on the air up to the
+  last of them. Holds, last words and waits don't count. More radios is better, and then less time.
+- The score is recorded whenever a call ends, even if it's 0. The browser keeps the best for each of
+  the 30 numbers that were most recently recorded, whether or not that bettered them.
+- A finished show is replayed and saved as one broadcast, with the lights on. That has each call's
+  last words, even if the player moved on before they'd been said.
 
 ## The rules that it keeps
 
