@@ -7,7 +7,7 @@ import ./replay
 pub type Command = hold | start_over | help
 
 pub const all: List<shortcuts.Command<Command>> = [
-  shortcuts.Command { id: Command.hold, label: "Put her on hold, or back on the air", keys: "p" },
+  shortcuts.Command { id: Command.hold, label: "Pause or resume a call or a replay", keys: "p" },
   shortcuts.Command { id: Command.start_over, label: "Start the call over", keys: "r" },
   shortcuts.Command { id: Command.help, label: "Show this help", keys: "?" },
 ]
@@ -25,10 +25,19 @@ pub fn press_key(event: KeyEvent) {
 
   if event.repeat { return }
   match @listener.press(event, all) {
-    some(:hold) => if game.phase == :paused { game.resume() } else { game.pause() }
+    some(:hold) => pause_or_resume()
     some(:start_over) => if game.phase != :waiting { game.take_call() }
     some(:help) => open_help()
     none => return
+  }
+}
+
+fn pause_or_resume() {
+  match game.phase {
+    :on_air => game.pause()
+    :paused => game.resume()
+    :replaying => replay.play_or_pause()
+    :waiting | :ended => {}
   }
 }
 

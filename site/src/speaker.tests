@@ -104,6 +104,19 @@ test "the replay sounds as the call did at the moment that's shown, after a jump
   expect_in_step(tab, live_call)
 }
 
+test "P pauses the replay and resumes it, wherever the focus is" {
+  set_time_limit(120s)
+  tab = replay_of_a_howl()
+  live_call = heard_so_far()
+  for target in ["Pause", "Position", "Volume"] {
+    tab.press_in(target, "p")
+    paused_at = tab.value("Position")
+    expect falls_silent() and tab.value("Position") == paused_at
+    tab.press("p")
+    expect_in_step(tab, live_call)
+  }
+}
+
 test "the replay falls silent when it's closed, or when another line is chosen" {
   set_time_limit(120s)
   tab = replay_of_a_howl()
