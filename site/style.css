@@ -34,13 +34,14 @@ main button:not(.primary):hover { background: #385361; }
 
 .masthead { grid-column: 1 / -1; display: flex; flex-wrap: wrap; align-items: center; gap: 0.5rem 1rem; padding-left: 1.6rem; }
 .masthead h1 { margin-right: auto; font-size: 1.9rem; font-style: italic; letter-spacing: 0.01em; text-shadow: 0.07em 0.07em #e8432ecc, 0.14em 0.14em #e8432e4d; }
-[role="tabpanel"] { margin: 0; padding: 0; outline: none; }
+[role="tabpanel"] { position: relative; display: grid; grid-template-columns: minmax(0, 1fr); margin: 0; padding: 0; outline: none; }
 .volume { display: flex; align-items: center; gap: 0.4rem; }
 .volume input { width: 5.5rem; min-width: 0; }
 .alert { grid-column: 1 / -1; }
 .scene { position: relative; container-type: inline-size; overflow: clip; outline: none; }
 .desk { display: flex; flex-wrap: wrap; align-items: center; gap: 0.25rem 1rem; min-height: 7rem; padding-inline: 2.8%; }
 .desk > :first-child { flex: 1; }
+.desk:has(.result) { flex-wrap: wrap-reverse; }
 
 @media (max-width: 980px), (max-height: 680px) {
   .masthead { gap: 0.5rem; padding-left: 1.1rem; }

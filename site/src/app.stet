@@ -49,18 +49,9 @@ view Scene() {
     Window.focus("scene")
   }
 
-  // A player may still be steering while a card has the focus, and that mustn't scroll the page.
-  <div
-    id="scene"
-    class="scene"
-    tabindex="-1"
-    on.keydown={if controls.is_for_steering(event) { event.prevent_default() }}
-  >
+  <div id="scene" class="scene" tabindex="-1" on.keydown={controls.keep_from_scrolling(event)}>
     <Stage caller={game.caller} call={game.call} outfit={game.line}/>
     if game.phase == :paused { <PauseCard/> }
-    if game.phase == :ended and game.call.ending is some(ending) {
-      <ResultCard outcome={ending.outcome}/>
-    }
   </div>
 }
 
@@ -70,6 +61,9 @@ view Desk() {
       <Introduction caller={game.caller}/>
     } else {
       <Caption caller={game.caller} call={game.call}/>
+    }
+    if game.phase == :ended and game.call.ending is some(ending) {
+      <ResultCard outcome={ending.outcome}/>
     }
     if game.phase == :replaying { <TapePlayer/> }
     if game.phase == :on_air {

@@ -119,7 +119,7 @@ test "in a window of any shape, a call begins with the house in view from top to
   }
 }
 
-test "in a window of any shape, the house has room for the result's words and buttons" {
+test "the result is in view under the house on a desktop, and fits over it on a phone" {
   set_time_limit(240s)
   tab = on_air()
   lead_through(tab, winning_route)
@@ -128,7 +128,11 @@ test "in a window of any shape, the house has room for the result's words and bu
       tab.resize(width, height)
       scene = tab.bounding_box(css(".scene"))
       parts = tab.bounding_boxes(css(".notice :is(h2, button)"))
-      expect parts.all(box => is_between(box, scene.y, scene.y + scene.height))
+      if width > 760 and height > 480 {
+        expect is_between(tab.bounding_box(css(".notice")), scene.y + scene.height, F64(height))
+      } else {
+        expect parts.all(box => is_between(box, scene.y, scene.y + scene.height))
+      }
     }
   }
 }

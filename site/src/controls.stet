@@ -48,6 +48,11 @@ pub fn is_for_steering(event: KeyEvent) -> Bool {
   side_for(event.code) is not none and not (event.ctrl or event.alt or event.meta)
 }
 
+// A player may still be steering while a card has the focus, and that mustn't scroll the page.
+pub fn keep_from_scrolling(event: KeyEvent) {
+  if is_for_steering(event) { event.prevent_default() }
+}
+
 pub fn hold_key(event: KeyEvent) { @held_keys.add(event.code) }
 pub fn release_key(event: KeyEvent) { @held_keys.swap_remove(event.code) }
 

@@ -24,3 +24,29 @@ li :global(svg) { width: 2.5rem; height: 2.5rem; stroke-width: 1.2; }
 .earned { color: var(--amber); }
 .earned :global(svg) { fill: currentColor; }
 footer { display: flex; flex-wrap: wrap; justify-content: center; gap: 0.5rem; margin-top: 0.4rem; }
+
+/* On a phone, the result lies over the house, which is the first row of the line's panel. */
+.result { grid-area: 1 / 1 / 2 / 2; }
+
+/* On a desktop it stays on the desk, beside the captions. */
+@media (min-width: 761px) and (min-height: 481px) {
+  .result {
+    position: static;
+    translate: none;
+    grid-template-columns: auto auto;
+    gap: 0.2rem 1rem;
+    align-items: baseline;
+    max-width: 100%;
+    padding: 0.4rem 0.7rem 0.55rem;
+    border-radius: 0.75rem;
+    box-shadow: none;
+  }
+
+  .result h2 { font-size: 1.25rem; text-align: left; }
+  .result [role="status"] { text-align: right; }
+  .result :is(ul, footer) { grid-column: 1 / -1; justify-content: space-between; margin: 0; }
+  .result li { display: flex; align-items: center; margin: 0; }
+  .result li span { display: flex; }
+  .result li :global(svg) { width: 1.2rem; height: 1.2rem; }
+  .result button { flex-grow: 1; }
+}

@@ -1,6 +1,7 @@
-// What lies over the house while the call is paused, and once it has ended.
+// The cards for a call that's paused, and for one that has ended.
 import icons { Icon }
 import ../callers/lineup { callers }
+import ../controls
 import ../game
 import ../replay
 import ../rules/call { Outcome }
@@ -31,7 +32,7 @@ pub view ResultCard(outcome: Outcome) {
   has_next = outcome == :cleared and game.line + 1 < callers.size
   radios = game.caller.house.radios.size
 
-  <section class="notice" aria-label="Result">
+  <section class="notice result" aria-label="Result" on.keydown={controls.keep_from_scrolling(event)}>
     <h2>{headline(outcome)}</h2>
     <p role="status">
       "{game.call.switches.off_count} of {radios} radios off in {clock(game.call.ticks_taken())}"

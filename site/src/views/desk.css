@@ -20,3 +20,8 @@
     0.6em 0.28em 2px rgb(255 110 80 / calc(var(--swell) * 0.7 - 0.2)),
     0.9em 0.42em 3px rgb(255 110 80 / calc(var(--swell) * 0.7 - 0.35));
 }
+
+@media (min-width: 761px) and (min-height: 481px) {
+  :global(.desk:has(.result)) .caption { min-width: 10rem; }
+  :global(.desk:has(.result)) .caption p { font-size: 1.15rem; }
+}
