@@ -63,6 +63,11 @@ main button:not(.primary):hover { background: #385361; }
   .desk { margin-bottom: 0.75rem; }
 }
 
+/* On a phone that's held sideways, there's no room under the house, so the dials go beside it. */
+@media (min-width: 561px) and (max-width: 760px) and (max-height: 480px) {
+  .studio { grid-template-columns: minmax(0, var(--widest-house)) 10rem; column-gap: 0; }
+}
+
 @media (max-height: 560px) {
   .masthead { gap: 0.5rem; }
   .masthead h1 { font-size: 1.15rem; }

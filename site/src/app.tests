@@ -104,6 +104,22 @@ fn is_between(box: BoundingBox, top: F64, bottom: F64) -> Bool {
   top - 1.0 <= box.y and box.y + box.height <= bottom + 1.0
 }
 
+test "at 740 by 360, the echo and the host's patience stay in view, beside the house" {
+  tab = page_in(:waiting)
+  tab.resize(740, 360)
+  tab.click("Winnie Line 5")
+  for button in ["Take the call", "Hold", "Back on the air"] {
+    tab.click(button)
+    for dial in [css(".echo-meter"), css(".patience")] {
+      box = tab.bounding_box(dial)
+      expect is_between(box, 0.0, 360.0) and box.x + box.width <= 740.0
+      expect not box.overlaps(tab.bounding_box(css(".scene")))
+    }
+  }
+
+  expect is_between(tab.bounding_box(css(".scene")), 0.0, 360.0)
+}
+
 test "in a window of any shape, a call begins with the house in view from top to bottom" {
   set_time_limit(240s)
   tab = page_in(:waiting)

@@ -48,3 +48,14 @@ li { display: grid; grid-template-columns: 1fr 1fr; align-items: center; margin:
   section { grid-column: 1 / -1; }
   ul { grid-template-columns: 1fr 1fr; }
 }
+
+/* Here they're beside the house, and stay in view if the page is scrolled. */
+@media (min-width: 561px) and (max-width: 760px) and (max-height: 480px) {
+  aside { position: sticky; top: 0; align-self: start; grid-template-columns: minmax(0, 1fr); gap: 0.3rem; padding: 0.4rem 0.5rem 0 0; }
+  dt, h2 { font-size: 0.62rem; }
+  dl { gap: 0.3rem; }
+  dd { margin: 0; font-size: 0.95rem; line-height: 1.2; }
+  .echo-meter { height: 5rem; }
+  .patience .bar { margin-top: 0.15rem; }
+  ul { grid-template-columns: minmax(0, 1fr); gap: 0; margin: 0; font-size: 0.7rem; line-height: 1.3; }
+}
