@@ -15,6 +15,10 @@ const decibels_added_a_second = 0.08
 
 const switch_reach = body_radius + 30.0
 
+// How many more ticks of howl the host will put up with.
+pub const full_patience = 4 * ticks_a_second
+pub type Patience = Int where 0 <= it <= full_patience
+
 pub type Outcome = cleared | cut_off | out_of_time
 pub data Ending { outcome: Outcome, tick: Int }
 
@@ -25,6 +29,9 @@ pub type Call {
   pub readonly switches: Switches,
   pub readonly echoes: List<Echo?>,
   pub readonly feedback: Feedback,
+  pub readonly patience: Patience,
+  // How many decibels up the engineer started her.
+  pub readonly lift: Int,
   pub readonly ending: Ending? = none,
   // These are the speeds at which she hit something during the last tick.
   pub readonly wall_bump: F64 = 0.0,
@@ -35,10 +42,11 @@ pub type Call {
     every tick in @switches.off_at { tick is not none }
   }
 
-pub fn Call.new(house: House) -> Call {
+pub fn Call.new(house: House, patience: Patience = full_patience, lift: Int = 0) -> Call {
   claim are_heard(result.echoes, house, result.doors, result.switches, result.body.position)
   claim result.switches.off_at == List.filled(house.radios.size, none)
   claim result.tick == 0 and result.feedback.howled_ticks == 0 and result.ending is none
+  claim result.patience == patience and result.lift == lift
 
   doors = house.doorways.map(Door.hung_in)
   switches = Switches(house.radios.size)
@@ -50,6 +58,8 @@ pub fn Call.new(house: House) -> Call {
     switches,
     echoes,
     feedback: Feedback(),
+    patience,
+    lift,
   }
 }
 
@@ -71,9 +81,13 @@ pub fn Call.step(edit self, house: House, steering: Vector) {
     identical(@feedback, (old @feedback).gone_round(@loop_gain()))
   }
 
-  // Only a howl uses up the host's patience, even at the tick when she's cut off.
+  // Every tick of howl is counted, even the one at which she's cut off.
   claim @feedback.howled_ticks
     == old @feedback.howled_ticks + (if @feedback.is_howling() { 1 } else { 0 })
+
+  claim @patience
+    == if old @ending is none { patience_due(old @patience, self) } else { old @patience }
+  claim @lift == old @lift
 
   is_live = @ending is none
   @tick += 1
@@ -81,7 +95,20 @@ pub fn Call.step(edit self, house: House, steering: Vector) {
   if is_live { @press_switches(house) }
   @echoes = listen(house, @doors, @switches, @body.position)
   @feedback.go_round(@loop_gain())
-  if is_live and @outcome() is some(outcome) { @ending = Ending { outcome, tick: @tick } }
+  if not is_live { return }
+  if @feedback.is_howling() { @patience = max(@patience - 1, 0) }
+  outcome = @outcome() else return
+  @ending = Ending { outcome, tick: @tick }
+  if outcome == :cleared and @feedback.howled_ticks == 0 {
+    @patience = min(@patience + ticks_a_second, full_patience)
+  }
+}
+
+// A tick of howl costs a tick of patience, and a win without any gives back a second, up to four.
+spec fn patience_due(earlier: Int, call: Call) -> Int {
+  if call.feedback.is_howling() { return max(earlier - 1, 0) }
+  is_clean_win = call.ending?.outcome == :cleared and call.feedback.howled_ticks == 0
+  if is_clean_win { min(earlier + 60, 4 * 60) } else { earlier }
 }
 
 // A radio that was on goes off at this tick if she's within 60 cm of its switch, and not otherwise.
@@ -95,15 +122,15 @@ spec fn is_pressed_by_her(radio: Int, earlier: Switches, call: Call, house: Hous
   }
 }
 
-// The last switch wins the call, even at the very tick when four seconds of howl or the news would
-// have ended it.
+// The last switch wins the call, even at the very tick when the host or the news would have ended
+// it. However little patience he has, he only hangs up on a howl.
 spec fn ending_due(call: Call) -> Ending? {
   tick = call.tick
   if every off_at in call.switches.off_at { off_at is not none } {
     return Ending { outcome: :cleared, tick }
   }
 
-  if call.feedback.howled_ticks >= 4 * 60 { return Ending { outcome: :cut_off, tick } }
+  if call.feedback.is_howling() and call.patience == 0 { return Ending { outcome: :cut_off, tick } }
   if tick >= 90 * 60 { return Ending { outcome: :out_of_time, tick } }
   none
 }
@@ -133,7 +160,7 @@ fn Call.press_switches(edit self, house: House) {
 
 fn Call.outcome(self) -> Outcome? {
   if @switches.are_all_off() { return :cleared }
-  if @feedback.patience_left() == 0 { return :cut_off }
+  if @feedback.is_howling() and @patience == 0 { return :cut_off }
   if @tick >= ticks_until_news { return :out_of_time }
   none
 }
@@ -158,7 +185,9 @@ pub fn Call.gain_from(self, radio: Int) -> F64 {
 }
 
 // How far the engineer has turned her up.
-pub fn Call.boost(self) -> F64 { gain_of(decibels_added_a_second * seconds_in(@tick)) }
+pub fn Call.boost(self) -> F64 {
+  gain_of(F64(@lift) + decibels_added_a_second * seconds_in(@tick))
+}
 
 // The radios are out of step with each other, so it's their powers that add up.
 pub fn Call.loop_gain(self) -> F64 {

@@ -70,3 +70,23 @@ test "she reaches a switch from 60 cm in any direction, and no further" {
   call.step(house, Vector {})
   expect call.switches.off_count == off_count
 }
+
+test "a host with no patience hangs up at the first tick of howl, and not before" {
+  house = House { ..samples.ring(), start: point(380.0, 300.0) }
+  var call = Call(house, patience: 0)
+  while call.ending is none { call.step(house, Vector {}) }
+  expect call.ending?.outcome == :cut_off and call.feedback.howled_ticks == 1
+}
+
+test "a win without a howl gives the host a second back, up to four" {
+  (before, after) = each((0, 60), (150, 210), (181, 240), (240, 240))
+  house = samples.two_rooms()
+  var call = Call(house, patience: before)
+  steer(edit call, house, west, 300)
+  expect call.ending?.outcome == :cleared and call.patience == after
+}
+
+test "starting her 6 dB up doubles the echo" {
+  house = samples.two_rooms()
+  expect (Call(house, lift: 6).loop_gain() / Call(house).loop_gain()).is_near(2.0, 0.01)
+}

@@ -1,6 +1,6 @@
 // Whatever reaches the phone goes out on the air and comes round again. If it comes back louder
 // than it left, it swells into a howl.
-import ./ticks { tick_seconds, ticks_a_second }
+import ./ticks { tick_seconds }
 
 const round_trip_seconds = 0.5
 
@@ -10,9 +10,6 @@ pub const highest_gain = 1.55
 // An echo is measured in multiples of her own voice. The line can't carry more than the loudest.
 const howling_echo = 30.0
 const loudest_echo = 33.0
-
-// The host puts up with this much howling in the whole call.
-const patience_ticks = 4 * ticks_a_second
 
 pub type Feedback { echo: F64, pub readonly howled_ticks: Int }
 
@@ -38,6 +35,3 @@ pub fn Feedback.is_howling(self) -> Bool { @echo >= howling_echo }
 
 // How loud the echo seems, from 0 for none to 1 for a howl.
 pub fn Feedback.swell(self) -> F64 { min(@echo.log1p() / howling_echo.log1p(), 1.0) }
-
-pub fn Feedback.patience_left(self) -> Int { max(patience_ticks - @howled_ticks, 0) }
-pub fn Feedback.patience_share(self) -> F64 { F64(@patience_left()) / F64(patience_ticks) }

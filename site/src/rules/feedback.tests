@@ -17,5 +17,5 @@ test "shelter ends a howl at once, but the host doesn't forget it" {
   howling = after(180, 1.5, Feedback())
   sheltered = after(10, 0.3, howling)
   expect not sheltered.is_howling()
-  expect after(600, 0.0, sheltered).patience_left() == sheltered.patience_left() < patience_ticks
+  expect after(600, 0.0, sheltered).howled_ticks == sheltered.howled_ticks > 0
 }

@@ -32,7 +32,11 @@ pub view ResultCard(outcome: Outcome) {
   has_next = outcome == :cleared and game.line + 1 < callers.size
   radios = game.caller.house.radios.size
 
-  <section class="notice result" aria-label="Result" on.keydown={controls.keep_from_scrolling(event)}>
+  <section
+    class="notice result"
+    aria-label="Result"
+    on.keydown={controls.keep_from_scrolling(event)}
+  >
     <h2>{headline(outcome)}</h2>
     <p role="status">
       "{game.call.switches.off_count} of {radios} radios off in {clock(game.call.ticks_taken())}"

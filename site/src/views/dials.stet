@@ -1,5 +1,5 @@
 // The engineer's dials, beside the house.
-import ../rules/call { Call, ticks_until_news }
+import ../rules/call { Call, full_patience, ticks_until_news }
 import ../rules/caller { Caller }
 import ../rules/feedback { Feedback }
 import ../rules/ticks { clock, ticks_a_second }
@@ -18,7 +18,7 @@ pub view Dials(caller: Caller, call: Call, lamp: Str, is_lit: Bool) {
       </div>
       <div class="patience">
         <dt>"Host's patience"</dt>
-        <dd><Bar label="Host's patience" share={call.feedback.patience_share()}/></dd>
+        <dd><Bar label="Host's patience" share={F64(call.patience) / F64(full_patience)}/></dd>
       </div>
     </dl>
     <section>
