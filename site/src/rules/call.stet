@@ -7,6 +7,7 @@ import ./house { House }
 import ./socks { Body, Footing, body_radius }
 import ./switches { Switches, stay_off }
 import ./ticks { seconds_in, ticks_a_second }
+import ./torch { is_in_sight }
 
 pub const ticks_until_news = 90 * ticks_a_second
 
@@ -27,6 +28,8 @@ pub type Call {
   pub readonly body: Body,
   pub readonly doors: List<Door?>,
   pub readonly switches: Switches,
+  // Whether her torch has found each radio. That only shows while the lights are out.
+  pub readonly found: List<Bool>,
   pub readonly echoes: List<Echo?>,
   pub readonly feedback: Feedback,
   pub readonly patience: Patience,
@@ -45,6 +48,7 @@ pub type Call {
 pub fn Call.new(house: House, patience: Patience = full_patience, lift: Int = 0) -> Call {
   claim are_heard(result.echoes, house, result.doors, result.switches, result.body.position)
   claim result.switches.off_at == List.filled(house.radios.size, none)
+  claim result.found == List.filled(house.radios.size, false)
   claim result.tick == 0 and result.feedback.howled_ticks == 0 and result.ending is none
   claim result.patience == patience and result.lift == lift
 
@@ -56,6 +60,7 @@ pub fn Call.new(house: House, patience: Patience = full_patience, lift: Int = 0)
     body: Body { position: house.start },
     doors,
     switches,
+    found: List.filled(house.radios.size, false),
     echoes,
     feedback: Feedback(),
     patience,
@@ -88,10 +93,15 @@ pub fn Call.step(edit self, house: House, steering: Vector) {
   claim @patience
     == if old @ending is none { patience_due(old @patience, self) } else { old @patience }
   claim @lift == old @lift
+  claim every index, radio in house.radios {
+    @found.get(index)
+      == ((old @found).get(index) == true or is_in_sight(radio, @body.position, house))
+  }
 
   is_live = @ending is none
   @tick += 1
   @move(house, if is_live { steering } else { Vector {} })
+  @look_round(house)
   if is_live { @press_switches(house) }
   @echoes = listen(house, @doors, @switches, @body.position)
   @feedback.go_round(@loop_gain())
@@ -148,6 +158,12 @@ fn Call.move(edit self, house: House, steering: Vector) {
   }
 
   @wall_bump = @body.bounce_off(house.obstacles())
+}
+
+fn Call.look_round(edit self, house: House) {
+  for index, radio in house.radios {
+    @found[index] = @found[index] or is_in_sight(radio, @body.position, house)
+  }
 }
 
 fn Call.press_switches(edit self, house: House) {

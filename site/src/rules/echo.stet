@@ -117,6 +117,11 @@ pub fn echo_at(house: House, radio: Radio, spread: Spread, spot: Vector) -> Echo
 
 pub fn gain_of(decibels: F64) -> F64 { (10.0).pow(decibels / 20.0) }
 
+// Which way it arrives from, as seen from the phone. That's its last doorway, or else the radio.
+pub fn Echo.bearing(self) -> Vector {
+  (@corners[@corners.size - 2] - @corners[@corners.size - 1]).with_length(1.0)
+}
+
 // How far the sound has come, in centimeters.
 pub fn Echo.distance(self) -> F64 {
   var total = 0.0

@@ -68,8 +68,7 @@ fn pickups_in(call: Call) -> List<Pickup> {
 // An echo seems to come from its last doorway, so following it leads to the radio.
 fn pan_of(heard: Echo?) -> F64 {
   echo = heard else return 0.0
-  toward = echo.corners[echo.corners.size - 2] - echo.corners[echo.corners.size - 1]
-  0.85 * toward.with_length(1.0).x
+  0.85 * echo.bearing().x
 }
 
 fn effects_in(call: Call) -> List<Effect> {
