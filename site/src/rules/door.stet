@@ -1,5 +1,5 @@
 // A door swings either way when it's bumped, and stays wherever it comes to rest.
-import ./geometry { Vector }
+import ./geometry { Rect, Vector }
 import ./house { Doorway }
 import ./socks { Body, body_radius }
 import ./ticks { tick_seconds }
@@ -16,6 +16,13 @@ pub data Door { angle: F64, spin: F64 = 0.0 }
 
 // A doorway's door as the call begins, or none for an arch.
 pub fn Door.hung_in(way: Doorway) -> Door? { Door { angle: (try way.door).to_radians() } }
+
+// A box round the leaf at each end of its swing. An arch has none.
+pub fn doorstops(way: Doorway) -> List<Rect> {
+  if way.door is none { return [] }
+  leaf = way.latch - way.hinge
+  [-widest_angle, widest_angle].map(angle => Rect.spanning(way.hinge, way.hinge + leaf.turned(angle)))
+}
 
 // This goes from 0 when it's shut to 1 when it's square to the wall or beyond.
 pub fn Door.openness(self) -> F64 { min(@angle.abs().to_degrees() / 90.0, 1.0) }

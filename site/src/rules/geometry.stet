@@ -54,6 +54,10 @@ pub fn Rect.has(self, spot: Vector) -> Bool {
   @left <= spot.x <= @right and @top <= spot.y <= @bottom
 }
 
+pub fn Rect.is_apart_from(self, other: Rect) -> Bool {
+  @right < other.left or other.right < @left or @bottom < other.top or other.bottom < @top
+}
+
 pub fn Rect.nearest_to(self, spot: Vector) -> Vector {
   point(min(max(spot.x, @left), @right), min(max(spot.y, @top), @bottom))
 }

@@ -1,0 +1,42 @@
+import ../callers/lineup { callers }
+import ./geometry { rect }
+import ./house { piece }
+import ./samples
+
+fn with_bookcase(area: Rect) -> House {
+  House { ..samples.two_rooms(), furniture: [piece(:bookcase, area)] }
+}
+
+// It errs on the safe side. A door swings right up to Odile's bathroom switch, and another narrows
+// Hattie's corridor to 87 cm.
+test "it finds lanes through the three roomier houses of the five lines" {
+  passed = callers.filter(caller => can_reach_switches(caller.house))
+  expect passed.map(caller => caller.name) == ["Doris", "Marge", "Winnie"]
+}
+
+test "a shut door is no barrier, but a wall is" {
+  expect can_reach_switches(samples.two_rooms())
+  expect not can_reach_switches(House { ..samples.two_rooms(), doorways: [] })
+}
+
+test "she can go round a bookcase only if the gap is wider than she is" {
+  expect can_reach_switches(with_bookcase(rect(280.0, 8.0, 320.0, 480.0)))
+  expect not can_reach_switches(with_bookcase(rect(280.0, 8.0, 320.0, 533.0)))
+}
+
+test "there's no lane if the switch or her start is under the furniture" {
+  x = each(200.0, 900.0)
+  expect not can_reach_switches(with_bookcase(rect(x - 20.0, 280.0, x + 20.0, 320.0)))
+}
+
+test "a gap doesn't count if a door could close it by swinging wide open" {
+  // From the doorway, the only way is north, past the hinge.
+  furniture = [
+    piece(:bookcase, rect(400.0, 150.0, 440.0, 420.0)),
+    piece(:bookcase, rect(400.0, 380.0, 592.0, 420.0)),
+  ]
+  var house = House { ..samples.two_rooms(), furniture }
+  expect not can_reach_switches(house)
+  house.doorways[0].door = none
+  expect can_reach_switches(house)
+}
