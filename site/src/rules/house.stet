@@ -7,7 +7,7 @@ pub const plot_width = 1500.0
 pub const plot_height = 950.0
 
 const wall_thickness = 16.0
-const doorway_width = 140.0
+pub const doorway_width = 140.0
 
 pub type Flooring = oak | parquet | checks | tiles
 
