@@ -23,7 +23,10 @@ test "every call starts with every radio in earshot, and ten safe seconds" {
 }
 
 test "no door swings through the furniture" {
-  house = callers[each(0..callers.size)].house
+  expect_doors_to_swing_free(callers[each(0..callers.size)].house)
+}
+
+pub fn expect_doors_to_swing_free(house: House) {
   for way in house.doorways.filter(it => it.door is not none) {
     for degrees in -105..=105 by 5 {
       tip = way.hinge + (way.latch - way.hinge).turned(F64(degrees).to_radians())
@@ -87,7 +90,10 @@ test "every script is ASCII" {
 }
 
 test "every switch is in its radio's room, and can't be reached through a wall" {
-  house = callers[each(0..callers.size)].house
+  expect_switches_at_home(callers[each(0..callers.size)].house)
+}
+
+pub fn expect_switches_at_home(house: House) {
   for set in house.radios {
     home = house.room_at(set.position)
     expect home is not none and house.room_at(set.switch) == home
@@ -98,7 +104,10 @@ test "every switch is in its radio's room, and can't be reached through a wall" 
 }
 
 test "no rooms overlap, and every doorway joins two, as the sound's routes take for granted" {
-  house = callers[each(0..callers.size)].house
+  expect_rooms_to_join(callers[each(0..callers.size)].house)
+}
+
+pub fn expect_rooms_to_join(house: House) {
   for index, room in house.rooms {
     for other in house.rooms[..index] {
       (a, b) = (room.area, other.area)

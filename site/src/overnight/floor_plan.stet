@@ -5,16 +5,18 @@ import ../rules/house { Doorway, Side, doorway, doorway_width }
 import ./dice { length_between, one_in, pick }
 
 const outline = rect(60.0, 60.0, 1440.0, 900.0)
-const narrowest_room = 320.0
+const narrowest_room = 360.0
 
 // From a doorway's middle to the end of its wall, which leaves a door room to swing.
 const doorway_margin = 140.0
 
-const door_angles = [0.0, 0.0, 0.0, -35.0, 35.0, -70.0, 70.0]
+// Doors stand ajar, so a player who rushes is never out of earshot for long.
+const door_angles = [-50.0, 50.0, -70.0, 70.0]
 
 // The largest room comes first. This is none if the cuts left no room large enough to cut again.
 pub fn draw_rooms(edit rng: Rng, count: Int) -> List<Rect>? {
-  has_yard = one_in(edit rng, 3)
+  // The plot has space for six rooms at most. With fewer, one corner may be left as a yard.
+  has_yard = count < 6 and one_in(edit rng, 3)
   var areas: List<Rect> = [outline]
   for _ in 1..(if has_yard { count + 1 } else { count }) {
     (one, other) = try cut(edit rng, areas.remove(0))
@@ -54,10 +56,10 @@ pub fn draw_doorways(edit rng: Rng, areas: [Rect]) -> List<Doorway> {
   var groups = List.filled_by(areas.size, room => room), doorways = List<Doorway>()
   for (one, other) in pairs {
     (kept, merged) = (groups[one], groups[other])
-    if kept == merged and one_in(edit rng, 2) { continue }
+    if kept == merged and not one_in(edit rng, 3) { continue }
     (middle, toward) = gap_between(edit rng, areas[one], areas[other]) else continue
     hinge = middle - point(toward.x, toward.y) * (doorway_width / 2.0)
-    is_arch = not doorways.is_empty() and one_in(edit rng, 4)
+    is_arch = not doorways.is_empty() and one_in(edit rng, 5)
     door = if is_arch { none } else { some(pick(edit rng, door_angles)) }
     doorways.push(doorway(hinge.x, hinge.y, toward, door: door))
     groups = groups.map(group => if group == merged { kept } else { group })

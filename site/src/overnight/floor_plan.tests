@@ -4,7 +4,7 @@ test "a plan has the rooms that were asked for, a door, and two rooms at every d
   for _ in 0..200 {
     areas = draw_rooms(edit rng, count) else continue
     drawn += 1
-    expect areas.size == count and areas.all(it => min(it.width(), it.height()) >= 320.0)
+    expect areas.size == count and areas.all(it => min(it.width(), it.height()) >= 360.0)
     for index, area in areas {
       expect areas[..index].all(other => other.is_apart_from(area.grown(-1.0)))
     }

@@ -21,7 +21,9 @@ pub fn Door.hung_in(way: Doorway) -> Door? { Door { angle: (try way.door).to_rad
 pub fn doorstops(way: Doorway) -> List<Rect> {
   if way.door is none { return [] }
   leaf = way.latch - way.hinge
-  [-widest_angle, widest_angle].map(angle => Rect.spanning(way.hinge, way.hinge + leaf.turned(angle)))
+  [-widest_angle, widest_angle].map(
+    angle => Rect.spanning(way.hinge, way.hinge + leaf.turned(angle))
+  )
 }
 
 // This goes from 0 when it's shut to 1 when it's square to the wall or beyond.

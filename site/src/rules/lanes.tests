@@ -1,7 +1,11 @@
+import random
 import ../callers/lineup { callers }
+import ../overnight/bill { callers_for }
+import ./call { Call }
 import ./geometry { rect }
-import ./house { piece }
+import ./house { piece, radio }
 import ./samples
+import ./show_number { ShowNumber }
 
 fn with_bookcase(area: Rect) -> House {
   House { ..samples.two_rooms(), furniture: [piece(:bookcase, area)] }
@@ -39,4 +43,38 @@ test "a gap doesn't count if a door could close it by swinging wide open" {
   expect not can_reach_switches(house)
   house.doorways[0].door = none
   expect can_reach_switches(house)
+}
+
+// Whether she gets there, by the real rules of sliding. The radio is out in the garden, so the call
+// can't howl.
+fn slides_to(switch: Vector, house: House) -> Bool {
+  lane = cells_to(cell_at(switch), explore(cell_at(house.start), barriers_in(house)))
+  quiet = House {
+    ..house,
+    furniture: house.obstacles().map(area => piece(:plant, area)),
+    radios: [radio("Garden", :transistor, Vector {}, switch)],
+  }
+
+  var call = Call(quiet), next = 0
+  while call.ending is none {
+    (position, velocity) = (call.body.position, call.body.velocity)
+    while next < lane.size - 1 and lane[next].distance_to(position) < 30.0 { next += 1 }
+    call.step(quiet, (lane[next] - position).with_length(150.0) - velocity)
+  }
+
+  call.ending?.outcome == :cleared
+}
+
+test "she can really slide along the lanes of a show, however the doors have been left" (
+  number: ShowNumber,
+  turn: u8,
+) {
+  set_time_limit(120s)
+  var house = copy callers_for(number)[Int(turn) % 5].house, rng = random.new(number)
+  expect house.radios.all(set => slides_to(set.switch, house))
+  for edit way in house.doorways {
+    if way.door is not none { way.door = F64(rng.below(7) * 35 - 105) }
+  }
+
+  expect house.radios.all(set => slides_to(set.switch, house))
 }

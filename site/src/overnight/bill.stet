@@ -1,0 +1,25 @@
+// Who rings the overnight show, and from which houses. Its number alone decides that.
+import random
+import ../callers/doris { doris }
+import ../callers/hattie { hattie }
+import ../callers/marge { marge }
+import ../callers/odile { odile }
+import ../callers/winnie { winnie }
+import ../rules/caller { Caller }
+import ../rules/show_number { ShowNumber }
+import ./home { draw_home, is_fair }
+
+// Odile says that she has five radios, and Winnie eight.
+const regulars: List<Caller> = [marge, odile, doris, hattie, winnie]
+
+pub fn callers_for(number: ShowNumber) -> List<Caller> {
+  claim result.size == 5 and every turn, caller in result { is_fair(caller.house, 4 + turn) }
+
+  var callers = List<Caller>()
+  for turn, regular in regulars {
+    var rng = random.stream(number, turn)
+    callers.push(Caller { ..regular, house: draw_home(edit rng, 4 + turn) })
+  }
+
+  callers
+}
