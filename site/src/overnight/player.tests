@@ -1,0 +1,185 @@
+// A robot for the overnight show. It knows where the switches are, and heads for the nearest at 300
+// cm a second. Its two styles differ only in that one also shelters.
+import ../rules/call { Call, Outcome }
+import ../rules/door { doorstops }
+import ../rules/echo { listen }
+import ../rules/geometry { Vector, point }
+import ../rules/house { House }
+import ../rules/show { Show }
+import ../rules/show_number { ShowNumber }
+import ../rules/torch { is_in_torchlight }
+import ./bill { callers_for }
+
+const cruising_speed = 300.0
+const spacing = 20.0
+const columns = 76
+const cells = columns * 48
+const out_of_reach = 1_000_000
+
+// Each neighbor of a cell, and how many centimeters away it is.
+const moves = [
+  (1, 20),
+  (-1, 20),
+  (columns, 20),
+  (-columns, 20),
+  (columns + 1, 28),
+  (columns - 1, 28),
+  (1 - columns, 28),
+  (-1 - columns, 28),
+]
+
+fn cell_at(spot: Vector) -> Int {
+  ((spot.y / spacing).round() * F64(columns) + (spot.x / spacing).round()).to_int_clamped()
+}
+
+fn center_of(cell: Int) -> Vector { point(F64(cell % columns), F64(cell / columns)) * spacing }
+
+// How much it minds crossing each cell, or none if she doesn't fit. It keeps off the doorstops.
+fn tolls_in(house: House) -> List<Int?> {
+  obstacles = house.obstacles().map(it => it.grown(38.0))
+  stops = house.doorways.flat_map(doorstops)
+  List.filled_by(cells, cell => {
+    spot = center_of(cell)
+    if obstacles.any(it => it.has(spot)) { return none }
+    if stops.any(it => it.grown(15.0).has(spot)) { return some(100) }
+    some(if stops.any(it => it.grown(45.0).has(spot)) { 5 } else { 1 })
+  })
+}
+
+fn distances_to(goal: Vector, tolls: [Int?]) -> List<Int> {
+  var distances = List.filled(cells, out_of_reach), queue = Deque<Int>()
+  distances[cell_at(goal)] = 0
+  queue.push_back(cell_at(goal))
+  while queue.pop_front() is some(cell) {
+    for (offset, length) in moves {
+      distance = distances[cell] + length * (tolls[cell + offset] else continue)
+      if distance >= distances[cell + offset] { continue }
+      distances[cell + offset] = distance
+      queue.push_back(cell + offset)
+    }
+  }
+
+  distances
+}
+
+fn downhill(cell: Int, distances: [Int]) -> Int {
+  var best = cell
+  for (offset, _) in moves {
+    if distances[cell + offset] < distances[best] { best = cell + offset }
+  }
+
+  best
+}
+
+pub type Style = rushes | shelters
+
+// It has a map of distances for each switch. It chose its `goal` at the tick `chosen_at`, and may
+// go by way of a `shelter`.
+pub type Player {
+  style: Style,
+  house: House,
+  maps: List<List<Int>>,
+  goal: Int? = none,
+  chosen_at: Int = 0,
+  shelter: Vector? = none,
+}
+
+pub fn Player.new(style: Style, house: House) -> Player {
+  tolls = tolls_in(house)
+  Player { style, house, maps: house.radios.map(set => distances_to(set.switch, tolls)) }
+}
+
+pub fn Player.steering(edit self, call: Call) -> Vector {
+  if not (@goal is some(radio) and call.switches.is_on(radio)) { @choose_goal(call) }
+  @wanted_velocity(call) - call.body.velocity
+}
+
+// Before a long dash, it lets a loud echo die down.
+fn Player.choose_goal(edit self, call: Call) {
+  @goal = @nearest_switch(call)
+  @chosen_at = call.tick
+  is_far = @goal is some(next) and @distance_to(next, call) > 300
+  needs_shelter = @style == :shelters and is_far and call.feedback.swell() > 0.4
+  @shelter = if needs_shelter { @shelter_near(call) } else { none }
+}
+
+fn Player.wanted_velocity(self, call: Call) -> Vector {
+  position = call.body.position
+  if @shelter is some(spot) and call.tick < @chosen_at + 90 and call.loop_gain() > 0.7 {
+    return ((spot - position) * 4.0).at_most(cruising_speed)
+  }
+
+  if @style == :shelters and is_dying_down(call) { return Vector {} }
+
+  // It looks less far ahead when it's slow, or it would stay pressed against a corner.
+  var ahead = cell_at(position)
+  for _ in 0..(if call.body.velocity.length() < 100.0 { 1 } else { 4 }) {
+    ahead = downhill(ahead, @maps[@goal else return Vector {}])
+  }
+
+  (center_of(ahead) - position).with_length(cruising_speed)
+}
+
+fn Player.nearest_switch(self, call: Call) -> Int? {
+  playing = List.filled_by(@maps.size, radio => radio).filter(radio => call.switches.is_on(radio))
+  playing.min_by(radio => @distance_to(radio, call))
+}
+
+fn Player.distance_to(self, radio: Int, call: Call) -> Int {
+  @maps[radio][downhill(cell_at(call.body.position), @maps[radio])]
+}
+
+// She's in the quiet, and the needle is well above where it would settle there.
+fn is_dying_down(call: Call) -> Bool {
+  gain = call.loop_gain()
+  gain < 0.85 and call.feedback.swell() > max(0.25, 0.1 - (1.0 - gain).ln() / (31.0).ln())
+}
+
+// A quiet spot that her torch shows, and that she can slide straight to.
+fn Player.shelter_near(self, call: Call) -> Vector? {
+  obstacles = @house.obstacles().map(it => it.grown(25.0))
+  for distance in [60.0, 120.0, 180.0, 240.0] {
+    for hour in 0..12 {
+      spot = call.body.position + point(distance, 0.0).turned(F64(hour * 30).to_radians())
+      if not is_in_torchlight(spot, call.body.position, @house) { continue }
+      if obstacles.any(it => it.length_crossed(call.body.position, spot) > 0.0) { continue }
+      echoes = listen(@house, call.doors, call.switches, spot)
+      if echoes.map(echo => (echo?.gain else 0.0).powi(2)).sum().sqrt() * call.boost() < 0.7 {
+        return spot
+      }
+    }
+  }
+
+  none
+}
+
+// The show as it ends.
+fn play_show(number: ShowNumber, style: Style) -> Show {
+  houses = callers_for(number).map(caller => caller.house)
+  var show = Show(houses[0])
+  for turn, house in houses {
+    if turn > 0 { show.go_on_to(house) }
+    var player = Player(style, house)
+    while show.call.ending is none { show.step(house, player.steering(show.call)) }
+    if show.call.ending?.outcome != :cleared { break }
+  }
+
+  show
+}
+
+fn expect_wins(style: Style, won: [Int]) {
+  number = each(1..21)
+  expected = if won.has(number) { Outcome.cleared } else { Outcome.cut_off }
+  expect play_show(number, style).call.ending?.outcome == expected
+}
+
+// README.md gives these two counts.
+test "rushing wins 6 of the first 20 shows" {
+  set_time_limit(300s)
+  expect_wins(:rushes, [2, 3, 6, 10, 17, 18])
+}
+
+test "sheltering too wins 16 of them" {
+  set_time_limit(300s)
+  expect_wins(:shelters, [1, 2, 3, 4, 5, 6, 7, 9, 10, 11, 13, 15, 16, 17, 18, 19])
+}
