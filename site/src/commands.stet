@@ -26,7 +26,7 @@ pub fn press_key(event: KeyEvent) {
   if event.repeat { return }
   match @listener.press(event, all) {
     some(:hold) => pause_or_resume()
-    some(:start_over) => if game.phase != :waiting { game.take_call() }
+    some(:start_over) => if game.phase != :waiting { game.start_over() }
     some(:help) => open_help()
     none => return
   }

@@ -1,9 +1,10 @@
-// The call that's on the page, and the loop that runs it.
+// The show that's on the page, and the loop that runs it.
 import storage
 import ./callers/lineup { callers }
 import ./controls
-import ./rules/call { Call }
+import ./rules/caller { Caller }
 import ./rules/logbook { Best, Logbook }
+import ./rules/show { Show }
 import ./rules/ticks { tick_seconds }
 import ./sound/cue { cue_for }
 import ./speaker
@@ -22,26 +23,36 @@ pub table Phase | lamp: Str {
 
 pub var line = 0
 pub var phase = Phase.waiting
-pub var call = Call(callers[0].house)
 
-// The call as it stood at each tick.
-pub var tape = List<Call>()
+// The show's callers, in order.
+pub var bill: List<Caller> = [callers[0]]
+pub var show = Show(callers[0].house)
 
-pub live caller = callers[@line]
+// The show as it stood at each tick.
+pub var tape = List<Show>()
+
+pub live turn = @show.turn()
+pub live caller = @bill[@turn]
+pub live call = @show.call
 
 live logbook = storage.slot("logbook", Logbook {})
 pub live bests = @logbook.value.by_caller
 
 pub fn choose_line(chosen: Int) {
   @line = chosen
-  @call = Call(@caller.house)
+  @bill = [callers[chosen]]
+  @show = Show(@bill[0].house)
   @phase = :waiting
   speaker.send(:stop)
 }
 
+pub fn start_over() {
+  @show = Show(@bill[0].house)
+  take_call()
+}
+
 pub fn take_call() {
-  @call = Call(@caller.house)
-  @tape = [@call]
+  if @turn == 0 { @tape = [@show] }
   @phase = :on_air
   speaker.wake()
   speaker.send(:new_call)
@@ -74,7 +85,7 @@ pub fn begin_replay() {
 }
 
 pub fn show_tick(tick: Int) {
-  if @phase == :replaying { @call = @tape[tick.clamp(0, @tape.size - 1)] }
+  if @phase == :replaying { @show = @tape[tick.clamp(0, @tape.size - 1)] }
 }
 
 pub fn end_replay() {
@@ -111,8 +122,8 @@ fn play_tick() {
 }
 
 fn advance() {
-  @call.step(@caller.house, controls.steering_for(@call.body))
-  @tape.push(@call)
+  @show.step(@caller.house, controls.steering_for(@call.body))
+  @tape.push(@show)
 }
 
 fn wrap_up() {

@@ -1,9 +1,9 @@
-// Plays back a finished call as it went out on the air.
+// Plays back a finished show as it went out on the air.
 import browser
 import worker
 import ./game
 import ./rules/ticks { ticks_a_second }
-import ./sound/cue { cue_for }
+import ./sound/cue { Cue, cue_for }
 import ./sound/synth { record }
 import ./sound/wav
 import ./speaker
@@ -30,7 +30,7 @@ pub fn play_or_pause() {
 }
 
 fn play() {
-  if game.call.tick == @last_tick { game.show_tick(0) }
+  if game.show.tick == @last_tick { game.show_tick(0) }
   @is_rolling = true
   speaker.wake()
 }
@@ -54,10 +54,24 @@ pub fn save() {
 task make_recording {
   run while @is_open
 
-  cues = game.tape[1..].map(call => cue_for(game.caller, call))
-  samples = (await worker.run(() => record(cues))) else record(cues)
+  // Each call is recorded from silence, as it began live.
+  var samples = List<F32>()
+  for turn in 0..=game.tape[@last_tick].turn() {
+    cues = cues_of(turn)
+    samples.append((await worker.run(() => record(cues))) else record(cues))
+  }
+
   speaker.send(:load_tape(samples))
   @recording = samples
+}
+
+fn cues_of(turn: Int) -> List<Cue> {
+  var cues = List<Cue>()
+  for show in game.tape[1..] {
+    if show.turn() == turn { cues.push(cue_for(game.bill[turn], show.call)) }
+  }
+
+  cues
 }
 
 // The picture keeps to the clock, however few frames there are, since the sound does.
@@ -65,10 +79,10 @@ task roll {
   run while @is_open and @is_rolling and @recording is not none
   restart on @jumps
 
-  first_tick = game.call.tick
+  first_tick = game.show.tick
   started = await Window.next_frame()
   speaker.send(:play_tape(first_tick))
-  while game.call.tick < @last_tick {
+  while game.show.tick < @last_tick {
     seconds = ((await Window.next_frame()) - started) / 1000.0
     game.show_tick(first_tick + (seconds * F64(ticks_a_second)).round().to_int_clamped())
   }

@@ -15,7 +15,7 @@ pub view PauseCard() {
       <button class="primary" autofocus on.click={game.resume()}>
         <Icon name={icons.play}/>"Back on the air"
       </button>
-      <button on.click={game.take_call()}><Icon name={icons.rotate_ccw}/>"Start over"</button>
+      <button on.click={game.start_over()}><Icon name={icons.rotate_ccw}/>"Start over"</button>
     </footer>
   </section>
 }
@@ -64,7 +64,7 @@ pub view ResultCard(outcome: Outcome) {
       <button on.click={replay.open()}>
         <Icon name={icons.cassette_tape}/>"Hear the broadcast"
       </button>
-      <button class.primary={not has_next} autofocus={not has_next} on.click={game.take_call()}>
+      <button class.primary={not has_next} autofocus={not has_next} on.click={game.start_over()}>
         <Icon name={icons.rotate_ccw}/>"Try again"
       </button>
     </footer>

@@ -26,15 +26,15 @@ pub view TapePlayer() {
       }
       <div
         class="to-come"
-        style.left="{F64(game.call.tick) * 100.0 / F64(replay.last_tick)}%"
+        style.left="{F64(game.show.tick) * 100.0 / F64(replay.last_tick)}%"
       ></div>
       <input
         type="range"
         aria-label="Position"
-        aria-valuetext={clock(game.call.tick)}
+        aria-valuetext={clock(game.show.tick)}
         min="0"
         max={replay.last_tick}
-        value={game.call.tick}
+        value={game.show.tick}
         on.input={replay.jump_to(value)}
       />
     </div>
@@ -48,7 +48,8 @@ pub view TapePlayer() {
 // A green line marks where each radio went off.
 view Waveform(samples: [F32]) {
   live outline = outline_of(samples)
-  live switched_at = game.tape[replay.last_tick].switches.off_at.filter_map(tick => tick)
+  live switched_at =
+    game.tape.filter(it => it.call.switches.off_at.has(it.call.tick)).map(it => it.tick)
 
   <svg viewBox="0 -1 {bars} 2" preserveAspectRatio="none" aria-hidden="true">
     <path class="waveform" d={@outline}/>
