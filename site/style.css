@@ -46,6 +46,7 @@ main button:not(.primary):hover { background: #385361; }
 @media (max-width: 980px), (max-height: 680px) {
   .masthead { gap: 0.5rem; padding-left: 1.1rem; }
   .masthead h1 { font-size: min(1.4rem, 2.1vw); }
+  .volume input { width: 4rem; }
 }
 
 @media (max-width: 760px) {

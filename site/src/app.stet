@@ -1,12 +1,13 @@
 import icons { Icon }
 import widgets/tabs
+import ./callers/lineup { callers }
 import ./commands
 import ./controls
 import ./game
 import ./speaker
-import ./views/cards { PauseCard, ResultCard }
+import ./views/cards { PauseCard, ResultCard, ShowResultCard }
 import ./views/desk { Caption, Introduction }
-import ./views/dials { Dials }
+import ./views/dials { Dials, ShowDials }
 import ./views/help { Help }
 import ./views/masthead { Masthead }
 import ./views/stage { Stage }
@@ -37,11 +38,18 @@ view Page() {
       call={game.call}
       lamp={game.phase.lamp}
       is_lit={game.phase == :on_air}
-    />
+    >
+      if game.number is not none {
+        <ShowDials show={game.show} calls={game.bill.size} radios={game.radios_in_show}/>
+      }
+    </Dials>
   </div>
 }
 
 view Scene() {
+  live outfit =
+    callers.find_where(it => it.name == game.caller.name) else panic("every caller has a line")
+
   // If the switchboard kept the focus, it would take the arrow keys for itself.
   task take_focus {
     run while game.phase == :on_air
@@ -50,7 +58,7 @@ view Scene() {
   }
 
   <div id="scene" class="scene" tabindex="-1" on.keydown={controls.keep_from_scrolling(event)}>
-    <Stage caller={game.caller} call={game.call} outfit={game.line}/>
+    <Stage caller={game.caller} call={game.call} outfit={@outfit}/>
     if game.phase == :paused { <PauseCard/> }
   </div>
 }
@@ -63,7 +71,11 @@ view Desk() {
       <Caption caller={game.caller} call={game.call}/>
     }
     if game.phase == :ended and game.call.ending is some(ending) {
-      <ResultCard outcome={ending.outcome}/>
+      if game.number is none {
+        <ResultCard outcome={ending.outcome}/>
+      } else {
+        <ShowResultCard outcome={ending.outcome}/>
+      }
     }
     if game.phase == :replaying { <TapePlayer/> }
     if game.phase == :on_air {

@@ -6,9 +6,13 @@ import ./replay
 
 pub type Command = hold | start_over | help
 
-pub const all: List<shortcuts.Command<Command>> = [
+pub live all: List<shortcuts.Command<Command>> = [
   shortcuts.Command { id: Command.hold, label: "Pause or resume a call or a replay", keys: "p" },
-  shortcuts.Command { id: Command.start_over, label: "Start the call over", keys: "r" },
+  shortcuts.Command {
+    id: Command.start_over,
+    label: if game.number is none { "Start the call over" } else { "Start the whole show over" },
+    keys: "r",
+  },
   shortcuts.Command { id: Command.help, label: "Show this help", keys: "?" },
 ]
 
@@ -24,9 +28,9 @@ pub fn press_key(event: KeyEvent) {
   }
 
   if event.repeat { return }
-  match @listener.press(event, all) {
+  match @listener.press(event, @all) {
     some(:hold) => pause_or_resume()
-    some(:start_over) => if game.phase != :waiting { game.start_over() }
+    some(:start_over) => if game.phase != :waiting or game.turn > 0 { game.start_over() }
     some(:help) => open_help()
     none => return
   }

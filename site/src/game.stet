@@ -2,9 +2,11 @@
 import storage
 import ./callers/lineup { callers }
 import ./controls
+import ./overnight/bill { callers_for }
 import ./rules/caller { Caller }
 import ./rules/logbook { Best, Logbook }
 import ./rules/show { Show }
+import ./rules/show_number { ShowNumber }
 import ./rules/ticks { tick_seconds }
 import ./sound/cue { cue_for }
 import ./speaker
@@ -21,7 +23,10 @@ pub table Phase | lamp: Str {
   replaying     | "Replay"
 }
 
+// The overnight show has the place after the five lines, and only it has a number.
+pub const overnight_line = callers.size
 pub var line = 0
+pub var number: ShowNumber? = none
 pub var phase = Phase.waiting
 
 // The show's callers, in order.
@@ -34,13 +39,26 @@ pub var tape = List<Show>()
 pub live turn = @show.turn()
 pub live caller = @bill[@turn]
 pub live call = @show.call
+pub live radios_in_show = @bill.sum(it => it.house.radios.size)
+pub live has_next_call = @call.ending?.outcome == :cleared and @turn + 1 < @bill.size
 
 live logbook = storage.slot("logbook", Logbook {})
 pub live bests = @logbook.value.by_caller
 
 pub fn choose_line(chosen: Int) {
   @line = chosen
-  @bill = [callers[chosen]]
+  @number = none
+  stand_by([callers[chosen]])
+}
+
+pub fn choose_show(chosen: ShowNumber) {
+  @line = overnight_line
+  @number = chosen
+  stand_by(callers_for(chosen))
+}
+
+fn stand_by(take chosen: List<Caller>) {
+  @bill = chosen
   @show = Show(@bill[0].house)
   @phase = :waiting
   speaker.send(:stop)
@@ -56,6 +74,13 @@ pub fn take_call() {
   @phase = :on_air
   speaker.wake()
   speaker.send(:new_call)
+}
+
+pub fn bring_on_next_caller() {
+  if @phase != :ended or not @has_next_call { return }
+  skip_last_words()
+  @show.go_on_to(@bill[@turn + 1].house)
+  @phase = :waiting
 }
 
 pub fn pause() {
@@ -128,6 +153,7 @@ fn advance() {
 
 fn wrap_up() {
   @phase = :ended
+  if @number is not none { return }
   stars = @caller.stars_for(@call).size
   if stars == 0 { return }
   (name, latest) = (@caller.name, Best { stars, ticks: @call.ticks_taken() })

@@ -17,6 +17,16 @@ pub fn on_air() -> BrowserTab {
   tab
 }
 
+pub const overnight_tab = "Overnight Lights out"
+
+// The page with this overnight show standing by.
+pub fn booked(number: Int) -> BrowserTab {
+  tab = first_screen()
+  tab.click(overnight_tab)
+  tab.type("Show number", "{number}")
+  tab
+}
+
 pub fn numbers_in(text: Str) -> List<F64> {
   text
     .replace("(", " ")

@@ -21,6 +21,7 @@ h2 { font-size: clamp(1.4rem, 3vw, 2rem); font-style: italic; }
 ul { display: flex; justify-content: center; gap: 1.25rem; margin: 0.5rem 0; padding: 0; }
 li { display: grid; justify-items: center; align-content: start; gap: 0.3rem; color: var(--faint); }
 li :global(svg) { width: 2.5rem; height: 2.5rem; stroke-width: 1.2; }
+.remark { color: var(--faint); }
 .earned { color: var(--amber); }
 .earned :global(svg) { fill: currentColor; }
 footer { display: flex; flex-wrap: wrap; justify-content: center; gap: 0.5rem; margin-top: 0.4rem; }
@@ -44,7 +45,8 @@ footer { display: flex; flex-wrap: wrap; justify-content: center; gap: 0.5rem; m
 
   .result h2 { font-size: 1.25rem; text-align: left; }
   .result [role="status"] { text-align: right; }
-  .result :is(ul, footer) { grid-column: 1 / -1; justify-content: space-between; margin: 0; }
+  .result :is(ul, .remark, footer) { grid-column: 1 / -1; justify-content: space-between; margin: 0; }
+  .result .remark { text-align: left; }
   .result li { display: flex; align-items: center; margin: 0; }
   .result li span { display: flex; }
   .result li :global(svg) { width: 1.2rem; height: 1.2rem; }

@@ -1,5 +1,6 @@
 // The cards for a call that's paused, and for one that has ended.
 import icons { Icon }
+import ../booking
 import ../callers/lineup { callers }
 import ../controls
 import ../game
@@ -15,7 +16,10 @@ pub view PauseCard() {
       <button class="primary" autofocus on.click={game.resume()}>
         <Icon name={icons.play}/>"Back on the air"
       </button>
-      <button on.click={game.start_over()}><Icon name={icons.rotate_ccw}/>"Start over"</button>
+      <button on.click={game.start_over()}>
+        <Icon name={icons.rotate_ccw}/>
+        if game.number is none { "Start over" } else { "Start the show over" }
+      </button>
     </footer>
   </section>
 }
@@ -68,5 +72,44 @@ pub view ResultCard(outcome: Outcome) {
         <Icon name={icons.rotate_ccw}/>"Try again"
       </button>
     </footer>
+  </section>
+}
+
+pub view ShowResultCard(outcome: Outcome) {
+  score = game.show.score()
+  is_won = outcome == :cleared and not game.has_next_call
+
+  <section
+    class="notice result"
+    aria-label="Result"
+    on.keydown={controls.keep_from_scrolling(event)}
+  >
+    <h2>
+      if is_won { "Quiet till morning" } else { {headline(outcome)} }
+    </h2>
+    <p role="status">
+      "{score.radios} of {game.radios_in_show} radios off in {clock(score.ticks)}"
+    </p>
+    if game.has_next_call {
+      <p class="remark">"The host has {clock(game.call.patience)} of patience left."</p>
+      <footer>
+        <button class="primary" autofocus on.click={game.bring_on_next_caller()}>
+          <Icon name={icons.phone_forwarded}/>"Next caller"
+        </button>
+        <button on.click={game.start_over()}>
+          <Icon name={icons.rotate_ccw}/>"Start the show over"
+        </button>
+      </footer>
+    } else {
+      <footer>
+        <button on.click={replay.open()}>
+          <Icon name={icons.cassette_tape}/>"Hear the broadcast"
+        </button>
+        <button class="primary" autofocus on.click={game.start_over()}>
+          <Icon name={icons.rotate_ccw}/>"Try again"
+        </button>
+        <button on.click={booking.offer_today()}><Icon name={icons.moon}/>"Another show"</button>
+      </footer>
+    }
   </section>
 }

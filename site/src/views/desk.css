@@ -1,7 +1,10 @@
-.introduction { display: flex; flex-wrap: wrap; gap: 0.75rem 1.25rem; align-items: center; }
+.introduction { display: flex; flex-direction: row; max-width: none; flex-wrap: wrap; gap: 0.75rem 1.25rem; align-items: center; }
 .introduction > div { flex: 1 1 20rem; display: grid; gap: 0.2rem; }
 .introduction h2 { font-size: 1.3rem; }
 .introduction button { min-height: 3.25rem; padding-inline: 1.4rem; font-size: 1.1rem; font-weight: 700; }
+.introduction label { flex: 0 0 6.2rem; gap: 0.1rem; }
+.introduction input { width: 6.2rem; }
+.refusal { color: #ff9c8c; font-weight: 700; }
 .hint { color: var(--faint); }
 .with-touch { display: none; }
 

@@ -1,24 +1,52 @@
 // The strip under the house. It introduces the caller, and then has the captions.
 import icons { Icon }
+import ../booking
 import ../game
 import ../rules/call { Call }
 import ../rules/caller { Caller }
 
 pub view Introduction(caller: Caller) {
-  <div class="introduction">
+  is_booking = game.number is not none and game.turn == 0
+
+  <form
+    class="introduction"
+    on.submit={if is_booking { booking.take_first_call() } else { game.take_call() }}
+  >
     <div>
       <h2>"{caller.name} is on the line, and so are her {caller.house.radios.size} radios."</h2>
-      <p>{caller.tip}</p>
+      if game.number is none {
+        <p>{caller.tip}</p>
+      } else if not is_booking {
+        <p>
+          "This is call {game.turn + 1} of {game.bill.size}, and the engineer starts her {game.call.lift} dB up."
+        </p>
+      } else if booking.is_refused {
+        <p class="refusal" role="alert">"A show's number is a whole number from 1 to 99999999."</p>
+      } else {
+        <p>"Five calls in the dark, to one host. Follow the marks, and shelter."</p>
+      }
       <p class="hint with-keys">
         "Steer with the arrow keys or W A S D, or hold the mouse where she should go."
       </p>
       <p class="hint with-touch">"To steer, drag a finger anywhere on the house."</p>
     </div>
-    <button class="primary" autofocus on.click={game.take_call()}>
+    if is_booking {
+      <label>
+        "Show number"
+        <input
+          inputmode="numeric"
+          autocomplete="off"
+          aria-invalid={booking.is_refused}
+          value={booking.typed}
+          on.input={booking.retype(value)}
+        />
+      </label>
+    }
+    <button class="primary" autofocus>
       <Icon name={icons.phone_call}/>
       "Take the call"
     </button>
-  </div>
+  </form>
 }
 
 // The words leave ghosts behind them as the echo swells.

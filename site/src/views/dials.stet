@@ -2,9 +2,10 @@
 import ../rules/call { Call, full_patience, ticks_until_news }
 import ../rules/caller { Caller }
 import ../rules/feedback { Feedback }
+import ../rules/show { Show }
 import ../rules/ticks { clock, ticks_a_second }
 
-pub view Dials(caller: Caller, call: Call, lamp: Str, is_lit: Bool) {
+pub view Dials(caller: Caller, call: Call, lamp: Str, is_lit: Bool, children: view()) {
   radios = caller.house.radios
 
   <aside aria-label="Dials">
@@ -20,6 +21,7 @@ pub view Dials(caller: Caller, call: Call, lamp: Str, is_lit: Bool) {
         <dt>"Host's patience"</dt>
         <dd><Bar label="Host's patience" share={F64(call.patience) / F64(full_patience)}/></dd>
       </div>
+      children()
     </dl>
     <section>
       <h2>"{call.switches.off_count} of {radios.size} radios off"</h2>
@@ -37,6 +39,11 @@ pub view Dials(caller: Caller, call: Call, lamp: Str, is_lit: Bool) {
       </ul>
     </section>
   </aside>
+}
+
+pub view ShowDials(show: Show, calls: Int, radios: Int) {
+  <div class="turn"><dt>"Call"</dt><dd>"{show.turn() + 1} of {calls}"</dd></div>
+  <div class="score"><dt>"Score"</dt><dd>"{show.score().radios} of {radios}"</dd></div>
 }
 
 view Bar(label: Str, share: F64) {

@@ -20,7 +20,7 @@ table Shade | least_gain: F64 | color: Str {
 
 pub view Ripples() {
   <canvas
-    key={game.line}
+    key={(game.line, game.number, game.turn)}
     width={plot_width}
     height={plot_height}
     aria-hidden="true"

@@ -20,6 +20,12 @@
 .best { color: var(--faint); font-size: 0.68rem; }
 .best span { color: var(--amber); }
 
+@media (max-width: 980px), (max-height: 680px) {
+  .switchboard :global([role="tab"]) { flex-basis: 4.1rem; width: 4.1rem; }
+  .name { font-size: 0.78rem; }
+  .best { font-size: 0.62rem; }
+}
+
 @media (max-width: 760px) {
   .switchboard { order: 1; width: 100%; }
   .switchboard :global([role="tab"]) { flex: 1 1 0; min-width: 0; }

@@ -1,10 +1,11 @@
-// A tab for each caller, with the best that she has done.
+// A tab for each caller, with the best that she has done, and one for the overnight show.
 import widgets/tabs
+import ../booking
 import ../callers/lineup { callers }
 import ../game
 import ../rules/ticks { clock }
 
-const lines = List.filled_by(callers.size, line => line)
+const lines = List.filled_by(game.overnight_line + 1, line => line)
 
 // During a call, a click doesn't give it the focus, since the next arrow key would change lines.
 pub view Switchboard() {
@@ -14,10 +15,19 @@ pub view Switchboard() {
     aria-label="Callers"
     items={lines}
     selected={game.line}
-    on.select={game.choose_line(value)}
+    on.select={
+      if value == game.overnight_line { booking.offer_today() } else { game.choose_line(value) }
+    }
     on.mousedown={if game.phase == :on_air { event.prevent_default() }}
   >
-    view label(line) { <Line line={line}/> }
+    view label(line) {
+      if line == game.overnight_line {
+        <div class="name">"Overnight"</div>
+        <div class="best">"Lights out"</div>
+      } else {
+        <Line line={line}/>
+      }
+    }
   </tabs.Tabs>
 }
 

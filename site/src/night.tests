@@ -1,0 +1,86 @@
+// Plays an overnight show on the page by the robot's keys, in step with a copy that runs here.
+import test_tabs { BrowserTab, css, wait }
+import ./overnight/bill { callers_for }
+import ./overnight/player { Player }
+import ./playing { booked, her_position, numbers_in }
+import ./rules/call { Call }
+import ./rules/geometry { Vector, point }
+import ./rules/house { House }
+import ./rules/show { Show }
+import ./rules/show_number { ShowNumber }
+
+// `push` is the way that the keys which are down point.
+pub data Night { tab: BrowserTab, houses: List<House>, show: Show, push: Vector = Vector {} }
+
+pub fn Night.new(number: ShowNumber) -> Night {
+  tab = booked(number)
+
+  // A frame is then six ticks, which the clock on the dials shows exactly.
+  tab.set_frame_rate(10)
+  tab.click("Take the call")
+  houses = callers_for(number).map(caller => caller.house)
+  Night { tab, show: Show(houses[0]), houses }
+}
+
+pub fn Night.house(self) -> read House { @houses[@show.turn()] }
+
+pub fn Night.take_next_call(edit self) {
+  @tab.click("Next caller")
+  @tab.click("Take the call")
+  @show.go_on_to(@houses[@show.turn() + 1])
+}
+
+// This stops early if the call ends.
+pub fn Night.play_until(edit self, is_done: fn(Call) -> Bool) {
+  var player = Player(:shelters, @house())
+  while @show.call.ending is none and not is_done(@show.call) {
+    @hold_keys(nearest_keys(player.steering(@show.call)))
+    @pass(100ms)
+  }
+
+  @hold_keys(Vector {})
+}
+
+pub fn Night.clear_house(edit self) {
+  @play_until(_ => false)
+  expect @show.call.ending?.outcome == :cleared
+}
+
+// She stops beside the first radio that she finds, until he hangs up.
+pub fn Night.lose_call(edit self) {
+  @play_until(call => call.loop_gain() > 1.2)
+  while @show.call.ending is none {
+    @hold_keys(nearest_keys(@show.call.body.velocity * -1.0))
+    @pass(100ms)
+  }
+
+  @hold_keys(Vector {})
+  expect @show.call.ending?.outcome == :cut_off
+}
+
+pub fn Night.pass(edit self, time: Duration) {
+  wait(time)
+  tick = (numbers_in(@tab.texts(css(".time dd"))[0])[0] * 60.0).round().to_int_clamped()
+  house = @houses[@show.turn()]
+  while @show.call.tick < tick { @show.step(house, @push) }
+  expect her_position(@tab).distance_to(@show.call.body.position) < 0.01
+}
+
+fn Night.hold_keys(edit self, push: Vector) {
+  for (key, x, y) in [("left", -1.0, 0.0), ("right", 1.0, 0.0), ("up", 0.0, -1.0), ("down", 0.0, 1.0)] {
+    (was_down, is_down) = (@push.dot(point(x, y)) > 0.0, push.dot(point(x, y)) > 0.0)
+    if is_down and not was_down { @tab.key_down(key) }
+    if was_down and not is_down { @tab.key_up(key) }
+  }
+
+  @push = push
+}
+
+fn nearest_keys(steering: Vector) -> Vector {
+  least = max(25.0, 0.4 * steering.length())
+  point(sign_beyond(least, steering.x), sign_beyond(least, steering.y))
+}
+
+fn sign_beyond(least: F64, value: F64) -> F64 {
+  if value.abs() < least { 0.0 } else { (1.0).copysign(value) }
+}
