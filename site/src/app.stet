@@ -58,7 +58,7 @@ view Scene() {
   }
 
   <div id="scene" class="scene" tabindex="-1" on.keydown={controls.keep_from_scrolling(event)}>
-    <Stage caller={game.caller} call={game.call} outfit={@outfit}/>
+    <Stage caller={game.caller} call={game.call} outfit={@outfit} is_dark={game.is_dark}/>
     if game.phase == :paused { <PauseCard/> }
   </div>
 }

@@ -39,6 +39,7 @@ pub var tape = List<Show>()
 pub live turn = @show.turn()
 pub live caller = @bill[@turn]
 pub live call = @show.call
+pub live is_dark = @number is not none and @phase is :waiting | :on_air | :paused
 pub live radios_in_show = @bill.sum(it => it.house.radios.size)
 pub live has_next_call = @call.ending?.outcome == :cleared and @turn + 1 < @bill.size
 

@@ -67,7 +67,9 @@ pub fn Night.pass(edit self, time: Duration) {
 }
 
 fn Night.hold_keys(edit self, push: Vector) {
-  for (key, x, y) in [("left", -1.0, 0.0), ("right", 1.0, 0.0), ("up", 0.0, -1.0), ("down", 0.0, 1.0)] {
+  for (key, x, y) in [
+    ("left", -1.0, 0.0), ("right", 1.0, 0.0), ("up", 0.0, -1.0), ("down", 0.0, 1.0),
+  ] {
     (was_down, is_down) = (@push.dot(point(x, y)) > 0.0, push.dot(point(x, y)) > 0.0)
     if is_down and not was_down { @tab.key_down(key) }
     if was_down and not is_down { @tab.key_up(key) }

@@ -39,6 +39,7 @@ text { text-anchor: middle; }
 
 ul { display: grid; gap: 0.35rem 1.25rem; margin: 0.5rem 0 0; padding: 0; }
 li { display: grid; grid-template-columns: 1fr 1fr; align-items: center; margin: 0; white-space: nowrap; }
+aside:has(.score) ul { row-gap: 0; }
 .off { color: var(--faint); }
 .when { text-align: right; }
 

@@ -22,6 +22,11 @@ pub view Help() {
         <li><b>"Furniture, corners and shut doors"</b>" give shelter. Doors swing either way."</li>
         <li><b>"Socks"</b>" have no brakes. Push the other way to stop, or find a rug."</li>
       </ul>
+      <p>
+        <b>"The overnight show"</b>
+        " is five calls in the dark. The marks beside her point to where each echo comes from, and her torch finds the radios. "
+        "The host's four seconds are for the whole show, and a call without a howl gives one back."
+      </p>
       <shortcuts.Sheet commands={commands.all}/>
       <button class="primary" on.click={commands.close_help()}>"Got it"</button>
     </div>

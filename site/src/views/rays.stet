@@ -1,9 +1,10 @@
 // The path that each echo takes to the phone. A louder one is drawn thicker.
 import ../rules/call { Call }
 
-pub view Rays(call: Call) {
+pub view Rays(call: Call, is_dark: Bool) {
   for index, heard in call.echoes key index {
     echo = heard else continue
+    if is_dark and not call.found[index] { continue }
     strength = min(call.gain_from(index), 1.5).sqrt()
     points = echo.corners.map(corner => "{corner.x.round()},{corner.y.round()}").join(" ")
     <g opacity={min(strength * 2.0, 1.0)}>

@@ -5,6 +5,7 @@ import math { tau }
 import ../game
 import ../rules/field { Field, Reading }
 import ../rules/house { plot_height, plot_width }
+import ../rules/torch { is_in_torchlight }
 
 const readings_a_frame = 160
 const wavelength = 170.0
@@ -34,7 +35,7 @@ fn animate(canvas: HTMLCanvasElement) {
   var field = Field(game.caller.house), seconds = 0.0
   measure(edit field, field.readings.size)
   loop {
-    paint(pen, field, game.call.boost(), if is_calm { 0.0 } else { seconds })
+    paint(pen, in_view(field.readings), game.call.boost(), if is_calm { 0.0 } else { seconds })
     seconds = (await Window.next_frame()) / 1000.0
     measure(edit field, readings_a_frame)
   }
@@ -44,13 +45,18 @@ fn measure(edit field: Field, count: Int) {
   field.measure(game.caller.house, game.call.doors, game.call.switches, count)
 }
 
-fn paint(pen: CanvasRenderingContext2D, field: Field, boost: F64, seconds: F64) {
+fn in_view(readings: [Reading]) -> List<Reading> {
+  if not game.is_dark { return readings }
+  (her, house) = (game.call.body.position, game.caller.house)
+  readings.filter(reading => is_in_torchlight(reading.spot, her, house))
+}
+
+fn paint(pen: CanvasRenderingContext2D, readings: [Reading], boost: F64, seconds: F64) {
   pen.clear_rect(0, 0, plot_width, plot_height)
-  shades =
-    field.readings.map(it => Shade.all.last_where(shade => it.gain * boost >= shade.least_gain))
+  shades = readings.map(it => Shade.all.last_where(shade => it.gain * boost >= shade.least_gain))
   for shade in Shade.all {
     pen.fill_style = shade.color
-    for index, reading in field.readings {
+    for index, reading in readings {
       if shades[index] != shade { continue }
       pen.begin_path()
       pen.arc(reading.spot.x, reading.spot.y, dot_radius(reading, boost, seconds), 0, tau)
