@@ -5,6 +5,7 @@ import ./controls
 import ./overnight/bill { callers_for }
 import ./rules/caller { Caller }
 import ./rules/logbook { Best, Logbook }
+import ./rules/scorebook { Scorebook }
 import ./rules/show { Show }
 import ./rules/show_number { ShowNumber }
 import ./rules/ticks { tick_seconds }
@@ -45,6 +46,9 @@ pub live has_next_call = @call.ending?.outcome == :cleared and @turn + 1 < @bill
 
 live logbook = storage.slot("logbook", Logbook {})
 pub live bests = @logbook.value.by_caller
+
+live saved_scores = storage.slot("scorebook", Scorebook())
+pub live scorebook = @saved_scores.value
 
 pub fn choose_line(chosen: Int) {
   @line = chosen
@@ -154,7 +158,15 @@ fn advance() {
 
 fn wrap_up() {
   @phase = :ended
-  if @number is not none { return }
+  if @number is some(played) { record_score(played) } else { record_stars() }
+}
+
+fn record_score(played: ShowNumber) {
+  score = @show.score()
+  @saved_scores.change(it => it.record(played, score))
+}
+
+fn record_stars() {
   stars = @caller.stars_for(@call).size
   if stars == 0 { return }
   (name, latest) = (@caller.name, Best { stars, ticks: @call.ticks_taken() })

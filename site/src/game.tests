@@ -1,6 +1,6 @@
 import test_tabs { BrowserTab, css, wait }
 import ./night { Night }
-import ./playing { her_position, overnight_tab }
+import ./playing { her_position, overnight_tab, past_shows }
 import ./rules/ticks { clock }
 
 with test_tabs
@@ -49,17 +49,21 @@ test "the next call waits until it's taken, and R starts over from there too" {
   expect dials(tab) == ["On air", "0.0 s", "1 of 5", "0 of 30"]
 }
 
-test "R starts the whole show over" {
+test "R starts the whole show over, and the call that it cuts short isn't recorded" {
   set_time_limit(120s)
   var night = Night(9)
   tab = night.tab
   night.clear_house()
+  first_call = clock(night.show.call.ticks_taken())
   night.take_next_call()
   night.play_until(call => call.switches.off_count == 2)
   expect tab.texts(css(".score dd")) == ["6 of 30"]
   tab.press("r")
   expect dials(tab) == ["On air", "0.0 s", "1 of 5", "0 of 30"] and patience(tab) == "100"
   expect her_position(tab) == night.houses[0].start and tab.is_visible("0 of 4 radios off")
+  expect tab.count(css(".lights-out")) == 1 and tab.count(css(".radio")) == 0
+  tab.reload()
+  expect past_shows(tab) == ["9", "4", first_call, "Play"]
 }
 
 test "a lost call ends the show, and a change of line abandons it" {
@@ -71,6 +75,7 @@ test "a lost call ends the show, and a change of line abandons it" {
   night.lose_call()
   expect tab.texts(css(".notice :is(h2, button)"))
     == ["The host hung up", "Hear the broadcast", "Try again", "Another show"]
+  expect tab.is_visible("Your best in show 9 is {night.show.score().in_words()}.")
   tab.click("Try again")
   wait(1s)
   tab.click("Doris Line 1")

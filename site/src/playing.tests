@@ -27,6 +27,13 @@ pub fn booked(number: Int) -> BrowserTab {
   tab
 }
 
+// Opens the list, and returns its cells.
+pub fn past_shows(tab: BrowserTab) -> List<Text> {
+  tab.click(overnight_tab)
+  tab.click("Past shows")
+  tab.texts(css("tbody td"))
+}
+
 pub fn numbers_in(text: Str) -> List<F64> {
   text
     .replace("(", " ")

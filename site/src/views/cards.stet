@@ -101,6 +101,9 @@ pub view ShowResultCard(outcome: Outcome) {
         </button>
       </footer>
     } else {
+      if game.number is some(number) and game.scorebook.best_for(number) is some(best) {
+        <p class="remark">"Your best in show {number} is {best.in_words()}."</p>
+      }
       <footer>
         <button on.click={replay.open()}>
           <Icon name={icons.cassette_tape}/>"Hear the broadcast"

@@ -2,9 +2,6 @@
 .introduction > div { flex: 1 1 20rem; display: grid; gap: 0.2rem; }
 .introduction h2 { font-size: 1.3rem; }
 .introduction button { min-height: 3.25rem; padding-inline: 1.4rem; font-size: 1.1rem; font-weight: 700; }
-.introduction label { flex: 0 0 6.2rem; gap: 0.1rem; }
-.introduction input { width: 6.2rem; }
-.refusal { color: #ff9c8c; font-weight: 700; }
 .hint { color: var(--faint); }
 .with-touch { display: none; }
 
@@ -13,6 +10,15 @@
   .with-keys { display: none; }
   .with-touch { display: block; }
 }
+
+/* A show's number needs a row of its own, which takes the place of the hint. */
+.booking { gap: 0.4rem 0.75rem; }
+.booking > div { flex-basis: 100%; }
+.booking .hint { display: none; }
+.booking label { display: flex; align-items: center; gap: 0.5rem; white-space: nowrap; }
+.booking input { width: 6.5rem; }
+.booking button { min-height: 2.4rem; padding-inline: 0.9rem; font-size: 0.95rem; }
+.refusal { color: #ff9c8c; font-weight: 700; }
 
 .caption b { color: var(--amber); font-size: 0.75rem; letter-spacing: 0.14em; text-transform: uppercase; }
 

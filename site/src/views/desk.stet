@@ -4,12 +4,16 @@ import ../booking
 import ../game
 import ../rules/call { Call }
 import ../rules/caller { Caller }
+import ./past_shows { PastShows }
 
 pub view Introduction(caller: Caller) {
+  var is_listing = false
+
   is_booking = game.number is not none and game.turn == 0
 
   <form
     class="introduction"
+    class.booking={is_booking}
     on.submit={if is_booking { booking.take_first_call() } else { game.take_call() }}
   >
     <div>
@@ -46,7 +50,20 @@ pub view Introduction(caller: Caller) {
       <Icon name={icons.phone_call}/>
       "Take the call"
     </button>
+    if is_booking {
+      <button type="button" on.click={@is_listing = true}><Icon name={icons.trophy}/>"Past shows"</button>
+    }
   </form>
+  if @is_listing {
+    <PastShows
+      entries={game.scorebook.entries}
+      on.choose={
+        @is_listing = false
+        booking.offer(value)
+      }
+      on.close={@is_listing = false}
+    />
+  }
 }
 
 // The words leave ghosts behind them as the echo swells.

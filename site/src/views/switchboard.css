@@ -28,5 +28,6 @@
 
 @media (max-width: 760px) {
   .switchboard { order: 1; width: 100%; }
-  .switchboard :global([role="tab"]) { flex: 1 1 0; min-width: 0; }
+  .switchboard :global([role="tab"]) { flex: 1 1 0; min-width: 0; white-space: normal; }
+  .switchboard :global([role="tab"]:last-of-type) { min-width: 4.1rem; }
 }

@@ -1,0 +1,52 @@
+import test_tabs { BrowserTab, css, open_blank_tab, open_tab, role }
+import ../night { Night }
+import ../overnight/bill { callers_for }
+import ../playing { her_position, past_shows }
+
+with test_tabs
+
+// Show 101 has 1 radio in 10 seconds, show 102 has 2 in 20, and so on.
+fn page_with_scores(numbers: [Int]) -> BrowserTab {
+  entries = numbers.map(
+    it => `{"number":`
+      + "{it}"
+      + `,"best":{"radios":`
+      + "{it - 100}"
+      + `,"ticks":`
+      + "{(it - 100) * 600}"
+      + `}}`
+  )
+  tab = open_blank_tab()
+  tab.store(:local, "scorebook", `{"entries":[` + entries.join(",") + `]}`)
+  tab.visit("/")
+  tab
+}
+
+test "a past show is listed with its best, and can be played again" {
+  tab = page_with_scores([115, 102])
+  expect past_shows(tab) == ["115", "15", "150.0 s", "Play", "102", "2", "20.0 s", "Play"]
+  tab.click("Play show 102")
+  expect tab.value("Show number") == "102"
+  tab.click("Take the call")
+  expect her_position(tab) == callers_for(102)[0].house.start
+}
+
+test "the list is empty at first, and if it has been tampered with" {
+  tab = if each(true, false) { open_tab("/") } else { page_with_scores([101, 101]) }
+  _ = past_shows(tab)
+  expect tab.is_visible("Finish a call, and its show will be listed here.")
+}
+
+test "a 31st show drops the oldest, in every tab, and Doris keeps her stars from before" {
+  set_time_limit(120s)
+  tab = page_with_scores(List.filled_by(30, index => 130 - index))
+  logbook = `{"by_caller":{"Doris":{"stars":2,"ticks":738}}}`
+  tab.store(:local, "logbook", logbook)
+  var night = Night(9)
+  night.lose_call()
+  cells = past_shows(tab)
+  expect cells[..4] == ["9", "0", "0.0 s", "Play"] and cells.size == 30 * 4
+  expect cells[29 * 4..] == ["102", "2", "20.0 s", "Play"]
+  tab.reload()
+  expect tab.texts(role(:tab))[0] == "Doris ★★ 12.3 s" and tab.stored(:local, "logbook") == logbook
+}
