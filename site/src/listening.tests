@@ -10,11 +10,12 @@ import ./speaker { Cable }
 with test_tabs, Clock = FakeClock {}, Cable = ToTestDeck {}
 
 // A real deck, which plays by the page's clock, a tick at a time. `heard` is all that it has
-// played, in mono.
+// played, in mono, and `on_air` is the part that it played for a cue.
 pub shared type ToTestDeck {
   pub deck: Deck = Deck(F64(sample_rate)),
   pub started: Moment? = none,
   pub heard: List<F64> = [],
+  pub on_air: List<F64> = [],
 }
 
 pub ToTestDeck is Cable {
@@ -24,7 +25,10 @@ pub ToTestDeck is Cable {
     @deck.obey(order)
 
     // Tests run few frames, so their cues come in bunches. This spreads them out again.
-    if is_cue { @play_tick() }
+    if is_cue {
+      @play_tick()
+      @on_air.extend(@heard[@heard.size - samples_a_tick..])
+    }
   }
 }
 
@@ -46,6 +50,9 @@ pub fn heard_so_far() -> List<F64> {
   Cable.catch_up(Clock.now())
   Cable.heard
 }
+
+// The same, without the holds, the waits and the replays.
+pub fn heard_on_air() -> List<F64> { Cable.on_air }
 
 // Lets time pass, and returns what was played in it.
 pub fn listen(time: Duration) -> List<F64> {

@@ -47,7 +47,7 @@ pub fn jump_to(tick: Int) {
 
 pub fn save() {
   samples = @recording else return
-  name = "{game.caller.name} on the air.wav"
+  name = if game.number is some(number) { "Overnight show {number}.wav" } else { "{game.caller.name} on the air.wav" }
   Files.download(File([Uint8Array(wav.encode(samples))], name, type: "audio/wav"))
 }
 

@@ -1,10 +1,14 @@
 import clock { FakeClock }
-import test_tabs { BrowserTab, open_tab, wait }
+import test_tabs { BrowserTab, becomes_true, css, open_tab, wait }
 import ./game { Phase }
 import ./listening {
-  ToTestDeck, falls_silent, first_half_second, heard_so_far, is_sounding, listen, tick_of,
+  ToTestDeck, falls_silent, first_half_second, heard_on_air, heard_so_far, is_sounding, listen,
+  tick_of,
 }
-import ./playing { lose_call, on_air, open_replay, page_in, replay_of_a_howl, start_howl }
+import ./night { Night }
+import ./playing {
+  her_position, lose_call, on_air, open_replay, page_in, replay_of_a_howl, start_howl,
+}
 import ./sound/ear { loudness }
 
 with test_tabs, Clock = FakeClock {}, Cable = ToTestDeck {}
@@ -172,4 +176,50 @@ test "nothing is heard while the help is open, whenever it's asked for and whate
   tab.press("p")
   tab.press("r")
   expect falls_silent()
+}
+
+test "a show is replayed and saved as one broadcast, without its hold or its wait" {
+  set_time_limit(400s)
+  var night = Night(9)
+  tab = night.tab
+  night.clear_house()
+
+  // Marge's question and the host's answer take 89 letters of four ticks.
+  second_call = night.show.call.ticks_taken() + 89 * 4
+  wait(8s)
+  night.take_next_call()
+  night.play_until(call => call.switches.off_count == 1)
+  (held_at, held_spot) = (second_call + night.show.call.tick, her_position(tab))
+  tab.press("p")
+  wait(2s)
+  tab.press("p")
+  night.lose_call()
+  open_replay(tab)
+  live_show = heard_on_air()
+
+  // His goodbye takes 56 letters.
+  ticks = second_call + night.show.call.ticks_taken() + 56 * 4
+  expect tab.attribute("Position", "max") == "{ticks}"
+  expect tab.count(css(".switched")) == night.show.score().radios
+  for (tick, radios) in [
+    (second_call + 30, 5),
+    (200, 4),
+    (held_at + 30, 5),
+    (second_call - 100, 4),
+  ] {
+    tab.type("Position", "{tick}")
+    expect_in_step(tab, live_show)
+    expect tab.count(css(".cabinet")) == radios and tab.count(css(".lights-out")) == 0
+  }
+
+  // It rolls on from one call into the next.
+  wait(1s)
+  expect tab.texts(css(".turn dd")) == ["2 of 5"]
+  tab.press("p")
+  tab.type("Position", "{held_at}")
+  expect her_position(tab) == held_spot
+  tab.click("Save")
+  expect becomes_true(1s, () => tab.downloads().size == 1)
+  file = tab.downloads()[0]
+  expect file.name == "Overnight show 9.wav" and file.body.size == 44 + ticks * 400 * 2
 }

@@ -21,6 +21,9 @@ pub type Order =
 
 pub type Deck {
   synth: Synth = Synth(),
+  // The synth runs on while it fades out. This is how it stood at the stop, for it to go on from,
+  // so that a call sounds like its replay after a hold too.
+  held: Synth? = none,
   tape: List<F32> = [],
   // The next sample of the tape, or none while the call is live.
   playhead: Int? = none,
@@ -43,6 +46,7 @@ pub fn Deck.obey(edit self, take order: Order) {
     // The synth has to stand still until its first cue, as it does when the call is recorded.
     :new_call => self = Deck { volume: @volume, stride: @stride }
     :follow(cue) => {
+      if @held.take() is some(synth) { @synth = synth }
       @synth.follow(cue)
       @playhead = none
       @samples_left = samples_a_cue_lasts
@@ -52,7 +56,10 @@ pub fn Deck.obey(edit self, take order: Order) {
       @playhead = from_tick * samples_a_tick
       @samples_left = @tape.size - from_tick * samples_a_tick
     }
-    :stop => @samples_left = 0
+    :stop => {
+      if @held is none { @held = @synth }
+      @samples_left = 0
+    }
   }
 }
 
