@@ -1,5 +1,6 @@
 // Plays back a finished show as it went out on the air.
 import browser
+import math
 import worker
 import ./game
 import ./rules/ticks { ticks_a_second }
@@ -8,9 +9,14 @@ import ./sound/synth { record }
 import ./sound/wav
 import ./speaker
 
+pub const bars = 150
+
 // This is none until the sound is ready.
 pub var recording: List<F32>? = none
 pub var is_rolling = false
+
+// How loud the recording is in each bar of its picture.
+pub var levels = List<F64>()
 
 // The tape starts afresh from each jump.
 var jumps = 0
@@ -45,33 +51,46 @@ pub fn jump_to(tick: Int) {
   @jumps += 1
 }
 
-pub fn save() {
+pub action save() {
+  skip if running
+
   samples = @recording else return
-  name = if game.number is some(number) { "Overnight show {number}.wav" } else { "{game.caller.name} on the air.wav" }
-  Files.download(File([Uint8Array(wav.encode(samples))], name, type: "audio/wav"))
+  name = if game.number is some(number) {
+    "Overnight show {number}.wav"
+  } else {
+    "{game.caller.name} on the air.wav"
+  }
+
+  bytes = (await worker.run(() => wav.encode(samples))) else wav.encode(samples)
+  Files.download(File([Uint8Array(bytes)], name, type: "audio/wav"))
 }
 
 task make_recording {
   run while @is_open
 
-  // Each call is recorded from silence, as it began live.
+  turns = List.filled_by(game.tape[@last_tick].turn() + 1, turn => turn)
   var samples = List<F32>()
-  for turn in 0..=game.tape[@last_tick].turn() {
-    cues = cues_of(turn)
-    samples.append((await worker.run(() => record(cues))) else record(cues))
-  }
-
+  for part in await all_of(turns, turn => await record_call(turn)) { samples.extend(part) }
+  @levels = (await worker.run(() => levels_in(samples))) else levels_in(samples)
   speaker.send(:load_tape(samples))
   @recording = samples
 }
 
-fn cues_of(turn: Int) -> List<Cue> {
+// Each call is recorded from silence, as it began live, so they can all be recorded at once.
+fn record_call(turn: Int) -> List<F32> {
   var cues = List<Cue>()
   for show in game.tape[1..] {
     if show.turn() == turn { cues.push(cue_for(game.bill[turn], show.call)) }
   }
 
-  cues
+  (await worker.run(() => record(cues))) else record(cues)
+}
+
+fn levels_in(samples: [F32]) -> List<F64> {
+  List.filled_by(bars, bar => {
+    part = samples[samples.size * bar / bars..samples.size * (bar + 1) / bars]
+    (F64(math.dot(part, part)) / F64(part.size)).sqrt()
+  })
 }
 
 // The picture keeps to the clock, however few frames there are, since the sound does.

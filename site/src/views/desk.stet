@@ -51,7 +51,9 @@ pub view Introduction(caller: Caller) {
       "Take the call"
     </button>
     if is_booking {
-      <button type="button" on.click={@is_listing = true}><Icon name={icons.trophy}/>"Past shows"</button>
+      <button type="button" on.click={@is_listing = true}>
+        <Icon name={icons.trophy}/>"Past shows"
+      </button>
     }
   </form>
   if @is_listing {

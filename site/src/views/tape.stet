@@ -1,12 +1,9 @@
 // The replay's controls, with a picture of the sound to scrub through.
 import icons { Icon }
-import math
 import ../game
-import ../replay
+import ../replay { bars }
 import ../rules/ticks { clock }
 import ../sound/synth { loudest }
-
-const bars = 150
 
 pub view TapePlayer() {
   <section aria-label="Replay">
@@ -19,8 +16,8 @@ pub view TapePlayer() {
       <Icon name={if replay.is_rolling { icons.pause } else { icons.play }}/>
     </button>
     <div class="strip">
-      if replay.recording is some(samples) {
-        <Waveform samples={samples}/>
+      if replay.recording is not none {
+        <Waveform/>
       } else {
         <p>"Rewinding the tape…"</p>
       }
@@ -38,7 +35,11 @@ pub view TapePlayer() {
         on.input={replay.jump_to(value)}
       />
     </div>
-    <button disabled={replay.recording is none} on.click={replay.save()}>
+    <button
+      disabled={replay.recording is none}
+      aria-busy={replay.save.running}
+      on.click={replay.save()}
+    >
       <Icon name={icons.download}/>"Save"
     </button>
     <button on.click={game.end_replay()}>"Done"</button>
@@ -46,8 +47,8 @@ pub view TapePlayer() {
 }
 
 // A green line marks where each radio went off.
-view Waveform(samples: [F32]) {
-  live outline = outline_of(samples)
+view Waveform() {
+  live outline = outline_of(replay.levels)
   live switched_at =
     game.tape.filter(it => it.call.switches.off_at.has(it.call.tick)).map(it => it.tick)
 
@@ -59,13 +60,11 @@ view Waveform(samples: [F32]) {
   </svg>
 }
 
-// Each bar is as tall as its part of the call is loud.
-fn outline_of(samples: [F32]) -> Text {
+// Each bar is as tall as its part of the broadcast is loud.
+fn outline_of(levels: [F64]) -> Text {
   var outline = ""
-  for bar in 0..bars {
-    part = samples[samples.size * bar / bars..samples.size * (bar + 1) / bars]
-    power = F64(math.dot(part, part)) / F64(part.size)
-    height = (0.9 * power.sqrt() / loudest).to_fixed(2)
+  for bar, level in levels {
+    height = (0.9 * level / loudest).to_fixed(2)
     outline.add("M{bar}.5-{height}V {height} ")
   }
 
