@@ -92,6 +92,12 @@ pub fn Call.step(edit self, house: House, steering: Vector) {
 
   claim @patience
     == if old @ending is none { patience_due(old @patience, self) } else { old @patience }
+
+  // While the call goes on, no tick of howl goes unpaid for, even if he began with no patience.
+  claim if @ending is none {
+    @patience + @feedback.howled_ticks == old @patience + old @feedback.howled_ticks
+  }
+
   claim @lift == old @lift
   claim every index, radio in house.radios {
     @found.get(index)

@@ -12,6 +12,7 @@ const howling_echo = 30.0
 const loudest_echo = 33.0
 
 pub type Feedback { echo: F64, pub readonly howled_ticks: Int }
+  claim @howled_ticks >= 0
 
 pub fn Feedback.new() -> Feedback { Feedback { echo: 0.0, howled_ticks: 0 } }
 

@@ -63,6 +63,9 @@ spec fn is_fresh(call: Call, house: House) -> Bool {
 pub fn Show.score(self) -> Score {
   claim result.radios == radios_off(self)
 
+  // Nobody scores more radios than the houses so far have had.
+  claim result.radios <= @earlier.sum(it => it.off_at.size) + @call.switches.off_at.size
+
   Score {
     radios: @earlier.sum(it => it.off_count) + @call.switches.off_count,
     ticks: @earlier.sum(it => it.last_tick()) + @call.switches.last_tick(),

@@ -14,7 +14,15 @@ pub fn Switches.new(radios: Size) -> Switches {
 pub fn Switches.is_on(self, radio: Int) -> Bool { @off_at[radio] is none }
 
 // When the latest radio went off, or 0 while they're all on.
-pub fn Switches.last_tick(self) -> Int { @off_at.filter_map(tick => tick).max() else 0 }
+pub fn Switches.last_tick(self) -> Int {
+  claim every off_at in @off_at {
+    if off_at is some(tick) { tick <= result }
+  }
+
+  claim if @off_count == 0 { result == 0 } else { @off_at.has(result) }
+
+  @off_at.filter_map(tick => tick).max() else 0
+}
 
 pub fn Switches.are_all_off(self) -> Bool {
   // Sliding over one switch again and again never stands in for a radio that's still playing.
