@@ -19,6 +19,7 @@ h1, h2, p { margin: 0; }
 h1, h2 { font-family: var(--font-heading); }
 dialog { background: var(--panel); color: var(--cream); }
 main button:not(.primary) { background: #2c434f; }
+main th button:not(.primary) { background: none; }
 main button:not(.primary):hover { background: #385361; }
 
 /* The house is as wide as it can be while the desk under it stays in the window. */

@@ -63,7 +63,7 @@ test "R starts the whole show over, and the call that it cuts short isn't record
   expect her_position(tab) == night.houses[0].start and tab.is_visible("0 of 4 radios off")
   expect tab.count(css(".lights-out")) == 1 and tab.count(css(".radio")) == 0
   tab.reload()
-  expect past_shows(tab) == ["9", "4", first_call, "Play"]
+  expect past_shows(tab) == ["9", "4", first_call]
 }
 
 test "a lost call ends the show, and a change of line abandons it" {

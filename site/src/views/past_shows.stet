@@ -1,5 +1,6 @@
 // The overnight shows that the browser remembers, to be played again.
 import fields
+import icons { Icon }
 import extra/data_table
 import widgets/dialog
 import ../rules/scorebook { Entry }
@@ -10,10 +11,9 @@ pub data Row { number: ShowNumber, radios: Int, ticks: Int }
 pub Row is fields.Fields
 
 const columns = [
-  data_table.column("number", "Show"),
-  data_table.column("radios", "Radios", numeric: true),
-  data_table.column("ticks", "Time", numeric: true),
-  data_table.actions_column("Play again", width: 80),
+  data_table.column("number", "Show", width: 116),
+  data_table.column("radios", "Radios", width: 84, numeric: true),
+  data_table.column("ticks", "Time", width: 80, numeric: true),
 ]
 
 pub view PastShows(entries: [Entry], on.choose: ShowNumber, on.close) {
@@ -33,7 +33,6 @@ pub view PastShows(entries: [Entry], on.choose: ShowNumber, on.close) {
       >
         view cell(row, field) {
           match field {
-            "number" => "{row.number}"
             "radios" => "{row.radios}"
             "ticks" => "{clock(row.ticks)}"
             else => <button
@@ -41,7 +40,7 @@ pub view PastShows(entries: [Entry], on.choose: ShowNumber, on.close) {
               aria-label="Play show {row.number}"
               on.click={on.choose(row.number)}
             >
-              "Play"
+              <Icon name={icons.play}/>"{row.number}"
             </button>
           }
         }

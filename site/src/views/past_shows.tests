@@ -24,11 +24,26 @@ fn page_with_scores(numbers: [Int]) -> BrowserTab {
 
 test "a past show is listed with its best, and can be played again" {
   tab = page_with_scores([115, 102])
-  expect past_shows(tab) == ["115", "15", "150.0 s", "Play", "102", "2", "20.0 s", "Play"]
+  expect past_shows(tab) == ["115", "15", "150.0 s", "102", "2", "20.0 s"]
   tab.click("Play show 102")
   expect tab.value("Show number") == "102"
   tab.click("Take the call")
   expect her_position(tab) == callers_for(102)[0].house.start
+}
+
+test "every column of the list is in view, on a phone too" {
+  tab = open_blank_tab()
+  tab.store(
+    :local,
+    "scorebook",
+    `{"entries":[{"number":99999999,"best":{"radios":30,"ticks":26000}}]}`,
+  )
+  tab.resize(each(360, 1200), 700)
+  tab.visit("/")
+  _ = past_shows(tab)
+  frame = tab.bounding_box(role(:dialog))
+  for cell in tab.bounding_boxes(css("td")) { expect cell.x + cell.width <= frame.x + frame.width }
+  expect not tab.overflows_horizontally(css("td:first-child"))
 }
 
 test "the list is empty at first, and if it has been tampered with" {
@@ -45,8 +60,8 @@ test "a 31st show drops the oldest, in every tab, and Doris keeps her stars from
   var night = Night(9)
   night.lose_call()
   cells = past_shows(tab)
-  expect cells[..4] == ["9", "0", "0.0 s", "Play"] and cells.size == 30 * 4
-  expect cells[29 * 4..] == ["102", "2", "20.0 s", "Play"]
+  expect cells[..3] == ["9", "0", "0.0 s"] and cells.size == 30 * 3
+  expect cells[29 * 3..] == ["102", "2", "20.0 s"]
   tab.reload()
   expect tab.texts(role(:tab))[0] == "Doris ★★ 12.3 s" and tab.stored(:local, "logbook") == logbook
 }
