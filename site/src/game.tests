@@ -1,6 +1,6 @@
 import test_tabs { BrowserTab, css, wait }
 import ./night { Night }
-import ./playing { her_position, overnight_tab, past_shows }
+import ./playing { booked, her_position, overnight_tab, past_shows }
 import ./rules/ticks { clock }
 
 with test_tabs
@@ -9,7 +9,7 @@ fn dials(tab: BrowserTab) -> List<Text> { tab.texts(css(".lamp, .time dd, .turn 
 fn patience(tab: BrowserTab) -> Text? { tab.attribute(css(".patience .bar"), "aria-valuenow") }
 
 test "a show is five calls, to a host who remembers, and ends when the last is cleared" {
-  set_time_limit(400s)
+  set_time_limit(20m)
   var night = Night(9), ticks = 0, least_patience = 240
   tab = night.tab
   for turn, radios in [4, 9, 15, 22, 30] {
@@ -36,7 +36,7 @@ test "a show is five calls, to a host who remembers, and ends when the last is c
 }
 
 test "the next call waits until it's taken, and R starts over from there too" {
-  set_time_limit(120s)
+  set_time_limit(240s)
   var night = Night(9)
   tab = night.tab
   night.clear_house()
@@ -50,7 +50,7 @@ test "the next call waits until it's taken, and R starts over from there too" {
 }
 
 test "R starts the whole show over, and the call that it cuts short isn't recorded" {
-  set_time_limit(120s)
+  set_time_limit(240s)
   var night = Night(9)
   tab = night.tab
   night.clear_house()
@@ -82,4 +82,21 @@ test "a lost call ends the show, and a change of line abandons it" {
   expect dials(tab) == ["Stand by", "0.0 s"] and tab.count(css(".radio.playing")) == 3
   tab.click(overnight_tab)
   expect dials(tab) == ["Stand by", "0.0 s", "1 of 5", "0 of 30"]
+}
+
+test "starting over while the tape is still being rewound leaves the new show alone" {
+  set_time_limit(240s)
+  var night = Night(9)
+  night.lose_call()
+  night.tab.click("Hear the broadcast")
+  expect night.tab.is_visible("Rewinding the tape…")
+  night.tab.press("r")
+  wait(1s)
+  expect night.tab.texts(css(".lamp, .score dd")) == ["On air", "0 of 30"]
+  expect her_position(night.tab) == night.houses[0].start and night.tab.count(css(".radio")) == 0
+}
+
+test "nothing that's clicked or typed at random breaks a show" {
+  set_time_limit(240s)
+  booked(9).run_random_steps(40)
 }

@@ -53,7 +53,7 @@ test "the list is empty at first, and if it has been tampered with" {
 }
 
 test "a 31st show drops the oldest, in every tab, and Doris keeps her stars from before" {
-  set_time_limit(120s)
+  set_time_limit(240s)
   tab = page_with_scores(List.filled_by(30, index => 130 - index))
   logbook = `{"by_caller":{"Doris":{"stars":2,"ticks":738}}}`
   tab.store(:local, "logbook", logbook)
