@@ -4,8 +4,9 @@ A game for the ears, in a web page. A talk show caller is live on the air, and e
 house repeats her a moment late. Whatever reaches the phone goes round again. Slide her over each
 radio's switch before the echo becomes a howl and the host hangs up.
 
-There are five callers, each with her own house. The page synthesizes all of its sound. Once a call
-is over, you can replay it as the listeners heard it, and save that as a WAV file.
+There are five callers, each with her own line and house, and an overnight show that's played in the
+dark. The page synthesizes all of its sound. Once a call or a show is over, you can replay it as the
+listeners heard it, and save that as a WAV file.
 
     stet run --watch                  # serves it at http://127.0.0.1:8080
     stet prove --thorough
@@ -50,7 +51,13 @@ switch. The page offers today's local date. Spaces round a number, and zeros bef
 - The score is recorded whenever a call ends, even if it's 0. The browser keeps the best for each of
   the 30 numbers that were most recently recorded, whether or not that bettered them.
 - A finished show is replayed and saved as one broadcast, with the lights on. That has each call's
-  last words, even if the player moved on before they'd been said.
+  last words, even if the player moved on before they'd been said. The longest show takes about ten
+  seconds to rewind, and the page keeps responding meanwhile.
+
+She always starts in a room with no radio and its doors shut. Later calls have more rooms.
+
+Shelter pays. Of shows 1 to 20, a robot that rushes to the nearest switch at 300 cm a second **wins 6
+and loses 14**. When it also shelters, it **wins 16 and loses 4**. See `overnight/player.tests`.
 
 ## The rules that it keeps
 
@@ -86,11 +93,37 @@ through the middles of doorways, to the phone.
   call, it goes off at the first tick that leaves her within 60 cm of its switch, and at no other.
   It then stays off, and keeps its time. See `switches.stet` and `call.stet`.
 - Proved: the call is won at the tick when the last radio goes off, even if it would also be lost at
-  that tick, and never while one is playing. Otherwise it ends when the meter has shown four seconds
-  of howl, or else at 90 seconds. After that, neither the switches nor the ending change.
+  that tick, and never while one is playing. Otherwise it ends at a tick of howl that leaves the
+  host no patience, or else at 90 seconds. After that, neither the switches nor the ending change.
+- Proved: a show's score is the number of radios that are off, in this house and the earlier ones.
+  Every radio in an earlier house is off, and going on to the next doesn't change that number. See
+  `show.stet`. The score's time is only tested.
 - Proved: which stars a call earns, and that adding it to the logbook keeps that caller's most stars
   and shortest time, and changes nobody else's.
 - Only tested: how she moves, how a distance is measured, what the page shows, and what it saves.
+
+**In a show, she can slide to every switch.**
+
+- Checked for every house as it's drawn, by a check that's proved: there's a lane from her start to
+  each switch that keeps her 30 cm clear of the walls, the furniture, the radios, and each door at
+  either end of its swing. A house that fails is thrown away, and another is drawn. The counts of
+  rooms and radios, and that no radio starts in the torchlight, are checked and proved in the same
+  way. See `lanes.stet`, `home.stet` and `bill.stet`.
+- Only tested: that a house which passes is soon found, where those barriers are, and that she can
+  really slide along a lane, pushing the doors aside. So too that the houses are furnished, that
+  they vary, and that a number always has the same ones.
+
+**The studio, the torch and the scorebook follow the rules above.**
+
+- Proved: the host begins with four seconds, loses a tick for each tick of howl up to a call's
+  ending, and gets a second back, up to four, for a win without any. The next call begins with what's
+  left, with every radio on and its clock at zero. The echo's rules hold at each tick of a show too.
+- Proved: a radio is found at the first tick that leaves it or its switch within 250 cm of her, in
+  her room, and not before. It then stays found.
+- Proved: recording a score puts its show first, with the better of its two scores. The others keep
+  their scores and their order, and only a 31st drops the last. See `scorebook.stet`.
+- Only tested: how much louder the engineer's decibels make her, when a score is recorded, which
+  numbers are accepted, and all that's shown or hidden in the dark.
 
 **The real output never passes a comfortable volume.**
 
@@ -109,13 +142,15 @@ through the middles of doorways, to the phone.
 
 - The slider sets the volume, down to silence. The sound stops for a hold, the help, a change of
   line, and a replay that's paused or closed. A new call has nothing of the last one in it. A replay
-  is the sound of the live call, and keeps step with its picture after a jump or a pause.
+  is the sound of the live calls, without holds or waits, and keeps step with its picture after a
+  jump or a pause.
 - `speaker.tests` checks those by listening. The page's orders go through the port `Cable`, where a
   test puts a real deck that plays by the page's clock. That deck gives each cue exactly one tick, so
   there the replay matches sample for sample. A real device gets its cues as the frames come.
 - `test/real_output.mjs` covers the rest of the way, by measuring what the built page sends to the
   loudspeaker: the limit during a howl at full volume and in its replay, the side that the howl is
-  on, and silence at no volume.
+  on, and silence at no volume. `test/longest_show.mjs` plays five calls of nearly 90 seconds each,
+  and checks that the page keeps responding while they're replayed and saved.
 - If the browser refuses to resume the sound, as a busy phone may, the page says so, and tries again
   whenever a call or a replay starts or goes on. `test/interrupted_sound.mjs` simulates that.
 
@@ -127,17 +162,20 @@ but nobody has judged it by ear.
 
 | In site/src | |
 |-|-|
-| `rules/` | A call as plain values, moved on 60 times a second. |
+| `rules/` | A call and a show as plain values, moved on 60 times a second. |
 | `sound/` | The voice, the feedback loop and the limit, as plain functions on samples. |
 | `callers/` | Each caller's house and script. |
+| `overnight/` | The houses that a show's number gives. Changing them changes what saved scores mean. |
 | `views/` | What's drawn. |
-| The top | The page's state: the game, the controls, the replay and the speaker. |
+| The top | The page's state: the game, the booking of a show, the controls, the replay and the speaker. |
 
 The echo is a real delay loop, with a tap for each radio. The meter follows a simpler model with the
 same gain, and as it nears the top, a whistle is fed into the loop so that the two agree. The replay
 is synthesized again from the same cues as the live sound. It's in mono, since it came down a phone
 line, where the player also hears which side each echo is on.
 
-The page uses Stet's look, icons, tabs, dialog and shortcuts. The cards for a pause and a result
-aren't dialogs, since those are modal, and the switchboard and the volume should stay in reach. The
-radios' bars aren't a data_table, since they're meters, with nothing to sort or filter.
+The page uses Stet's look, icons, tabs, dialog and shortcuts, and a data_table for the past shows.
+The cards for a pause and a result aren't dialogs, since those are modal, and the switchboard and the
+volume should stay in reach. The result is under the house in a window of more than 760 by 480, and
+over it in a smaller one. The radios' bars aren't a data_table, since they're meters, with nothing to
+sort or filter.
