@@ -54,7 +54,8 @@ switch. The page offers today's local date. Spaces round a number, and zeros bef
   last words, even if the player moved on before they'd been said. The longest show takes about ten
   seconds to rewind, and the page keeps responding meanwhile.
 
-She always starts in a room with no radio and its doors shut. Later calls have more rooms.
+She starts in a room with no radio and its doors shut. The fourth house has at least five rooms, and
+the fifth has six.
 
 Shelter pays. Of shows 1 to 20, a robot that rushes to the nearest switch at 300 cm a second **wins 6
 and loses 14**. When it also shelters, it **wins 16 and loses 4**. See `overnight/player.tests`.
