@@ -20,8 +20,9 @@ pub shared type ToTestDeck {
 
 pub ToTestDeck is Cable {
   fn carry(edit self, take order: Order) {
-    @catch_up(Clock.now())
+    // The page counts ticks from another moment than this does, so a cue can seem one tick late.
     is_cue = order is :follow(_)
+    @catch_up(Clock.now(), slack: if is_cue { 1 } else { 0 })
     @deck.obey(order)
 
     // Tests run few frames, so their cues come in bunches. This spreads them out again.
@@ -32,10 +33,10 @@ pub ToTestDeck is Cable {
   }
 }
 
-fn ToTestDeck.catch_up(edit self, now: Moment) {
+fn ToTestDeck.catch_up(edit self, now: Moment, slack: Int = 0) {
   started = @started else now
   @started = started
-  ticks = (now - started).ms() * ticks_a_second / 1000
+  ticks = (now - started).ms() * ticks_a_second / 1000 - slack
   while @heard.size < ticks * samples_a_tick { @play_tick() }
 }
 
