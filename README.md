@@ -43,16 +43,25 @@ switch. The page offers today's local date. Spaces round a number, and zeros bef
 - Each call has its own 90 seconds, and the engineer starts each 1 dB higher than the last.
 - The host's four seconds of patience are for the whole show. A call that's cleared without a howl
   gives one back, up to four. Howl at the tick of the last switch counts, and later howl doesn't.
-  With no patience left, he hangs up at the first tick of howl. A lost call ends the show.
-- R starts the whole show over, and takes its first call at once. A change of line abandons it.
-  Neither records the call that it cuts short.
+  With no patience left, he hangs up at the first tick of howl. A lost call ends the show, unless
+  she's rung back.
+- Once in a show, after the host has hung up, the player can ring her back, before or after hearing
+  the broadcast. That isn't offered after the news. She waits under the same call number, and her
+  house, her 90 seconds and the engineer are as they first began. The host has two seconds of
+  patience, and gives one back if this try is won without a howl.
+- R starts the whole show over, with a new chance to ring back, and takes its first call at once. A
+  change of line abandons it. Neither records the call that it cuts short.
 - The score counts each radio that's switched off exactly once, with the time on the air up to the
   last of them. Holds, last words and waits don't count. More radios is better, and then less time.
-- The score is recorded whenever a call ends, even if it's 0. The browser keeps the best for each of
+- A ring back leaves the score as it stood, and all of the lost try, up to the hang-up, is in the time
+  of any radio that's scored later. A radio that was scored in the lost try has to be switched off
+  again to clear the house, but **it doesn't score again**, and that doesn't move the score's time.
+  So a show can reach 30 of 30 and still be lost.
+- The score is recorded whenever a try ends, even if it's 0. The browser keeps the best for each of
   the 30 numbers that were most recently recorded, whether or not that bettered them.
-- A finished show is replayed and saved as one broadcast, with the lights on. That has each call's
-  last words, even if the player moved on before they'd been said. The longest show takes about ten
-  seconds to rewind, and the page keeps responding meanwhile.
+- A finished show is replayed and saved as one broadcast, with the lights on. That has every try in
+  order, each with its last words, even if the player moved on before they'd been said. The longest
+  show takes about ten seconds to rewind, and the page keeps responding meanwhile.
 
 She starts in a room with no radio and its doors shut. The fourth house has at least five rooms, and
 the fifth has six.
