@@ -104,3 +104,29 @@ test "the score's time runs to the last radio, and leaves out the last words" {
   expect show.call.ending == Ending { outcome: :out_of_time, tick: 90 * 60 }
   expect show.score() == Score { radios: 5, ticks: 17 * 60 }
 }
+
+type Radios = Int where 1 <= it <= 8
+type Move = wait(ticks: u8) | press(Radios)
+
+test "the score adds up each call's radios, and its time to its last switch" (moves: List<Move>) {
+  var show = new_show(), calls_won = Score { radios: 0, ticks: 0 }
+  for move in moves {
+    match move {
+      :wait(ticks) => run_until(edit show, show.call.tick + ticks)
+      :press(radios) => run_tick(edit show, pressed: radios)
+    }
+
+    expected = Score {
+      radios: calls_won.radios + show.call.switches.off_count,
+      ticks: calls_won.ticks + show.call.switches.last_tick(),
+    }
+
+    expect show.score() == expected
+    if show.call.ending?.outcome == :cleared and show.turn() < 4 {
+      calls_won = expected
+      run_until(edit show, show.call.tick + 10)
+      take_next(edit show)
+      expect show.score() == expected
+    }
+  }
+}
