@@ -6,15 +6,20 @@ import ./geometry { Vector }
 import ./house { House }
 import ./score { Score }
 import ./switches { Switches, stay_off }
+import ./ticks { ticks_a_second }
+
+const ring_back_patience = 2 * ticks_a_second
 
 pub type Show {
   pub readonly call: Call,
-  // The radios that have been scored in this house, each with the time on the air when it was.
+  // The radios that have been scored in this house, in any try, each with the time on the air when
+  // it was.
   scored: Switches,
   // The same for each house before this one.
   earlier: List<Switches> = [],
-  // Each call counts up to its ending.
+  // Each try counts up to its ending.
   ticks_on_air: Int = 0,
+  ring_backs: Int = 0,
   // How long the broadcast is so far, with each call's last words.
   pub readonly tick: Int = 0,
 }
@@ -24,15 +29,19 @@ pub type Show {
   }
   // The engineer starts each call a decibel higher than the last.
   claim @call.lift == @earlier.size
-  // Every radio that's off has been scored.
+  // A show has one ring back at most.
+  claim 0 <= @ring_backs <= 1
+  // Every radio that's off has been scored, and only a ring back turns one of those on again.
   claim @scored.off_at.size == @call.switches.off_at.size
   claim every radio in 0..@scored.off_at.size {
     @call.switches.is_on(radio) == @scored.is_on(radio)
+      or (@call.switches.is_on(radio) and @ring_backs == 1)
   }
 
 pub fn Show.new(house: House) -> Show {
   claim is_fresh(result.call, house) and result.call.patience == 4 * 60
   claim result.earlier.is_empty() and radios_off(result) == 0
+  claim result.ring_backs == 0 and result.ticks_on_air == 0
 
   Show { call: Call(house), scored: Switches(house.radios.size) }
 }
@@ -43,6 +52,7 @@ pub fn Show.turn(self) -> Int { @earlier.size }
 pub fn Show.step(edit self, house: House, steering: Vector) {
   claim are_heard(@call.echoes, house, @call.doors, @call.switches, @call.body.position)
   claim @earlier == old @earlier and stay_off(old @call.switches, @call.switches)
+  claim @ring_backs == old @ring_backs
   claim @ticks_on_air == old @ticks_on_air + (if old @call.ending is none { 1 } else { 0 })
 
   // A radio is scored when it first goes off, and keeps that time.
@@ -66,6 +76,7 @@ pub fn Show.go_on_to(edit self, house: House) {
   require @call.ending?.outcome == :cleared
   claim is_fresh(@call, house) and @call.patience == old @call.patience
   claim @earlier == old @earlier + [old @scored] and @ticks_on_air == old @ticks_on_air
+  claim @ring_backs == old @ring_backs
 
   // Changing houses neither drops a radio from the score nor counts one again.
   claim radios_off(self) == radios_off(old self)
@@ -73,6 +84,26 @@ pub fn Show.go_on_to(edit self, house: House) {
   @earlier.push(@scored)
   @scored = Switches(house.radios.size)
   @call = Call(house, patience: @call.patience, lift: @earlier.size)
+}
+
+pub fn Show.can_ring_back(self) -> Bool {
+  claim result == (@call.ending?.outcome == :cut_off and @ring_backs == 0)
+
+  @call.ending?.outcome == :cut_off and @ring_backs == 0
+}
+
+// The same call begins again, in the same house.
+pub fn Show.ring_back(edit self, house: House) {
+  require @can_ring_back() and house.radios.size == @scored.off_at.size
+  claim is_fresh(@call, house) and @call.patience == 2 * 60 and @call.lift == old @call.lift
+  claim @call.feedback.howled_ticks == 0 and not @call.found.has(true)
+  claim identical(self, Show { ..old self, call: @call, ring_backs: 1 })
+
+  // The player loses nothing by it.
+  claim @score() == (old self).score()
+
+  @call = Call(house, patience: ring_back_patience, lift: @call.lift)
+  @ring_backs += 1
 }
 
 // Every radio is on and heard, and the clock is at zero.

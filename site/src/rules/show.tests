@@ -7,20 +7,22 @@ const her_spot = point(100.0, 100.0)
 const far_off = point(9000.0, 100.0)
 
 // She never moves in these tests. The house changes round her, so that each tick goes as it's told.
-// The first `pressed` switches are under her feet, and the last radio may be at her ear.
-fn house_with(radios: Size, pressed: Int = 0, is_loud: Bool = false) -> House {
+// The switches from `first` up to `pressed` are under her feet, and the last radio may be at her
+// ear.
+fn house_with(radios: Size, first: Int = 0, pressed: Int = 0, is_loud: Bool = false) -> House {
   House {
     start: her_spot,
     rooms: [Room { area: rect(0.0, 0.0, 9100.0, 200.0), flooring: :oak }],
     radios: List.filled_by(radios, index => {
       position = if is_loud and index == radios - 1 { point(185.0, 100.0) } else { far_off }
-      radio("Set", :radiogram, position, if index < pressed { her_spot } else { far_off })
+      radio("Set", :radiogram, position, if first <= index < pressed { her_spot } else { far_off })
     }),
   }
 }
 
 fn new_show() -> Show { Show(house_with(4)) }
 fn take_next(edit show: Show) { show.go_on_to(house_with(5 + show.turn())) }
+fn ring_back(edit show: Show) { show.ring_back(house_with(4 + show.turn())) }
 
 fn run_tick(edit show: Show, pressed: Int = 0, is_loud: Bool = false) {
   show.step(house_with(4 + show.turn(), pressed: pressed, is_loud: is_loud), Vector {})
@@ -28,6 +30,11 @@ fn run_tick(edit show: Show, pressed: Int = 0, is_loud: Bool = false) {
 
 fn run_until(edit show: Show, tick: Int) {
   while show.call.tick < tick { run_tick(edit show) }
+}
+
+fn press_at(edit show: Show, radio: Int, seconds: Int) {
+  run_until(edit show, seconds * 60 - 1)
+  show.step(house_with(4 + show.turn(), first: radio, pressed: radio + 1), Vector {})
 }
 
 // Her last tick of howl is the one at which she reaches the last switch.
@@ -44,6 +51,21 @@ fn clear(edit show: Show, howl_ticks: Int = 0) {
 fn howl_to_the_end(edit show: Show) {
   while show.call.ending is none { run_tick(edit show, is_loud: true) }
   expect show.call.ending?.outcome == :cut_off
+}
+
+// This goes on into his last words.
+fn hang_up_at(edit show: Show, seconds: Int) {
+  var rehearsal = copy show
+  howl_to_the_end(edit rehearsal)
+  run_until(edit show, seconds * 60 - (rehearsal.call.tick - show.call.tick))
+  howl_to_the_end(edit show)
+  expect show.call.tick == seconds * 60
+  run_until(edit show, seconds * 60 + 100)
+}
+
+fn clear_at(edit show: Show, seconds: Int) {
+  run_until(edit show, seconds * 60 - 1)
+  clear(edit show)
 }
 
 test "she's 5 dB up after 25 seconds of the fourth call, and the fifth starts 4 dB up" {
@@ -128,5 +150,122 @@ test "the score adds up each call's radios, and its time to its last switch" (mo
       take_next(edit show)
       expect show.score() == expected
     }
+  }
+}
+
+// She clears the first call in 12 seconds, and he hangs up 10 seconds into the second. Three
+// seconds into that one, she may switch off its first radio.
+fn lost_second_call(has_scored: Bool) -> Show {
+  var show = new_show()
+  clear_at(edit show, 12)
+  take_next(edit show)
+  if has_scored { press_at(edit show, 0, 3) }
+  hang_up_at(edit show, 10)
+  show
+}
+
+test "she's rung back to the call as it began, with two seconds of patience, and only once" {
+  var show = lost_second_call(false)
+  expect show.score() == Score { radios: 4, ticks: 12 * 60 } and show.can_ring_back()
+  ring_back(edit show)
+  expect show.turn() == 1 and show.call == Call(house_with(5), patience: 120, lift: 1)
+  expect show.score() == Score { radios: 4, ticks: 12 * 60 }
+
+  clear_at(edit show, 15)
+  expect show.score() == Score { radios: 9, ticks: 37 * 60 } and show.call.patience == 180
+  take_next(edit show)
+  expect show.call.lift == 2
+  howl_to_the_end(edit show)
+  expect not show.can_ring_back()
+}
+
+test "a radio from the lost try stays in the score, though it's playing again" {
+  var show = lost_second_call(true)
+  expect show.score() == Score { radios: 5, ticks: 15 * 60 }
+  ring_back(edit show)
+  expect show.call.switches.off_count == 0 and show.score().radios == 5
+  howl_to_the_end(edit show)
+  expect show.call.feedback.howled_ticks == 120 and not show.can_ring_back()
+  expect show.score() == Score { radios: 5, ticks: 15 * 60 }
+}
+
+test "all of the lost try is in the time of a radio that's scored later" {
+  var show = lost_second_call(true)
+  ring_back(edit show)
+  press_at(edit show, 1, 4)
+  run_until(edit show, 90 * 60)
+  expect show.call.ending == Ending { outcome: :out_of_time, tick: 90 * 60 }
+  expect show.score() == Score { radios: 6, ticks: 26 * 60 }
+}
+
+test "a radio that's switched off in both tries is scored once, at the first time" {
+  var show = lost_second_call(true)
+  ring_back(edit show)
+  for radio in 1..5 { press_at(edit show, radio, radio) }
+  expect show.score() == Score { radios: 9, ticks: 26 * 60 } and show.call.ending is none
+
+  // She still has to reach it, and the time that takes only counts toward later radios.
+  press_at(edit show, 0, 8)
+  expect show.call.ending?.outcome == :cleared
+  take_next(edit show)
+  expect show.score() == Score { radios: 9, ticks: 26 * 60 }
+  press_at(edit show, 0, 1)
+  expect show.score() == Score { radios: 10, ticks: 31 * 60 }
+}
+
+test "he comes back with two seconds however few he had, and a howl in this try earns none" {
+  var show = new_show()
+  clear(edit show, howl_ticks: 200)
+  take_next(edit show)
+  howl_to_the_end(edit show)
+  ring_back(edit show)
+  clear(edit show, howl_ticks: 30)
+  expect show.call.patience == 90
+}
+
+test "she can't be rung back during a call, after a win, or after the news" {
+  var show = new_show()
+  expect not show.can_ring_back()
+  if each(true, false) { clear(edit show) } else { run_until(edit show, 90 * 60) }
+  expect show.call.ending is not none and not show.can_ring_back()
+}
+
+type Play = dawdle(ticks: u8) | reach(radio: Radios) | reach_all | howl
+
+test "the score is the different radios that went off, up to the last of them" (plays: List<Play>) {
+  var show = new_show(), seen = Set<(Int, Int)>(), expected = Score { radios: 0, ticks: 0 }
+  var ticks_before = 0, hang_ups = 0
+  for play in plays {
+    radios = 4 + show.turn()
+    match play {
+      :dawdle(ticks) => run_until(edit show, show.call.tick + ticks)
+      :reach(radio) => show.step(house_with(radios, first: radio - 1, pressed: radio), Vector {})
+      :reach_all => run_tick(edit show, pressed: 8)
+      :howl => if show.call.switches.is_on(radios - 1) and show.call.tick < 80 * 60 {
+        howl_to_the_end(edit show)
+      }
+    }
+
+    for radio, off_at in show.call.switches.off_at {
+      if off_at is some(tick) and not seen.has((show.turn(), radio)) {
+        seen.add((show.turn(), radio))
+        expected = Score { radios: seen.size, ticks: ticks_before + tick }
+      }
+    }
+
+    expect show.score() == expected
+    ending = show.call.ending else continue
+    ticks_before += ending.tick
+    if ending.outcome == :cut_off { hang_ups += 1 }
+    expect show.can_ring_back() == (ending.outcome == :cut_off and hang_ups == 1)
+    if show.can_ring_back() {
+      ring_back(edit show)
+    } else if ending.outcome == :cleared and show.turn() < 4 {
+      take_next(edit show)
+    } else {
+      return
+    }
+
+    expect show.score() == expected
   }
 }
