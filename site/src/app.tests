@@ -1,4 +1,5 @@
-import test_tabs { BoundingBox, becomes_true, css, open_tab, wait }
+import test_tabs { BoundingBox, BrowserTab, becomes_true, css, open_tab, wait }
+import ./night { Night }
 import ./playing { her_position, lead_through, loiter_by_radio, on_air, page_in, winning_route }
 
 with test_tabs
@@ -135,10 +136,7 @@ test "in a window of any shape, a call begins with the house in view from top to
   }
 }
 
-test "the result is in view under the house on a desktop, and fits over it on a phone" {
-  set_time_limit(240s)
-  tab = on_air()
-  lead_through(tab, winning_route)
+fn expect_result_in_view(tab: BrowserTab) {
   for width in window_widths {
     for height in window_heights {
       tab.resize(width, height)
@@ -150,5 +148,25 @@ test "the result is in view under the house on a desktop, and fits over it on a 
         expect parts.all(box => is_between(box, scene.y, scene.y + scene.height))
       }
     }
+  }
+}
+
+test "the result is in view under the house on a desktop, and fits over it on a phone" {
+  set_time_limit(240s)
+  tab = on_air()
+  lead_through(tab, winning_route)
+  expect_result_in_view(tab)
+}
+
+test "the offer to ring her back fits too, and leaves the captions beside it on a laptop" {
+  set_time_limit(240s)
+  var night = Night(9)
+  tab = night.tab
+  night.lose_call()
+  expect_result_in_view(tab)
+  for (width, height) in [(1200, 620), (1366, 690)] {
+    tab.resize(width, height)
+    caption = tab.bounding_box(css(".caption"))
+    expect caption.x + caption.width <= tab.bounding_box(css(".notice")).x
   }
 }

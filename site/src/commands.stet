@@ -30,7 +30,7 @@ pub fn press_key(event: KeyEvent) {
   if event.repeat { return }
   match @listener.press(event, @all) {
     some(:hold) => pause_or_resume()
-    some(:start_over) => if game.phase != :waiting or game.turn > 0 { game.start_over() }
+    some(:start_over) => if game.phase != :waiting or game.has_begun { game.start_over() }
     some(:help) => open_help()
     none => return
   }

@@ -1,4 +1,4 @@
-import test_tabs { css, wait }
+import test_tabs { css, role, wait }
 import ./game { Phase }
 import ./playing { her_position, on_air, page_in }
 import ./rules/geometry { point }
@@ -26,6 +26,12 @@ test "asking for help puts her on hold" {
   expect tab.is_visible("Start the call over")
   tab.click("Got it")
   expect tab.is_visible("Doris is on hold") and not tab.is_visible("Start the call over")
+}
+
+test "the help mentions ringing her back" {
+  tab = page_in(:waiting)
+  tab.press("?")
+  expect tab.has_text(role(:dialog), "you can ring her back")
 }
 
 test "the arrow keys steer, and don't change lines, after a call is resumed from the switchboard" {

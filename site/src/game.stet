@@ -40,9 +40,11 @@ pub var tape = List<Show>()
 pub live turn = @show.turn()
 pub live caller = @bill[@turn]
 pub live call = @show.call
+pub live has_begun = @show.tick > 0
 pub live is_dark = @number is not none and @phase is :waiting | :on_air | :paused
 pub live radios_in_show = @bill.sum(it => it.house.radios.size)
 pub live has_next_call = @call.ending?.outcome == :cleared and @turn + 1 < @bill.size
+pub live can_ring_back = @number is not none and @show.can_ring_back()
 
 live logbook = storage.slot("logbook", Logbook {})
 pub live bests = @logbook.value.by_caller
@@ -75,7 +77,7 @@ pub fn start_over() {
 }
 
 pub fn take_call() {
-  if @turn == 0 { @tape = [@show] }
+  if not @has_begun { @tape = [@show] }
   @phase = :on_air
   speaker.wake()
   speaker.send(:new_call)
@@ -85,6 +87,13 @@ pub fn bring_on_next_caller() {
   if @phase != :ended or not @has_next_call { return }
   skip_last_words()
   @show.go_on_to(@bill[@turn + 1].house)
+  @phase = :waiting
+}
+
+pub fn ring_back() {
+  if @phase != :ended or not @can_ring_back { return }
+  skip_last_words()
+  @show.ring_back(@caller.house)
   @phase = :waiting
 }
 

@@ -30,6 +30,17 @@ pub fn Night.take_next_call(edit self) {
   @show.go_on_to(@houses[@show.turn() + 1])
 }
 
+// This leaves her waiting for her call to be taken.
+pub fn Night.ring_back(edit self) {
+  @tab.click("Ring her back")
+  @show.ring_back(@houses[@show.turn()])
+}
+
+pub fn Night.start_over(edit self) {
+  @tab.press("r")
+  @show = Show(@houses[0])
+}
+
 // This stops early if the call ends.
 pub fn Night.play_until(edit self, is_done: fn(Call) -> Bool) {
   var player = Player(:shelters, @house())

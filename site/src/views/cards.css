@@ -51,4 +51,9 @@ footer { display: flex; flex-wrap: wrap; justify-content: center; gap: 0.5rem; m
   .result li span { display: flex; }
   .result li :global(svg) { width: 1.2rem; height: 1.2rem; }
   .result button { flex-grow: 1; }
+
+  /* Four choices have to fit in the room of three. */
+  .result footer:has(> :nth-child(4)) { gap: 0.3rem; }
+  .result footer:has(> :nth-child(4)) button { padding-inline: 0.35rem; }
+  .result footer:has(> :nth-child(4)) :global(svg) { display: none; }
 }

@@ -105,10 +105,15 @@ pub view ShowResultCard(outcome: Outcome) {
         <p class="remark">"Your best in show {number} is {best.in_words()}."</p>
       }
       <footer>
+        if game.can_ring_back {
+          <button class="primary" autofocus on.click={game.ring_back()}>
+            <Icon name={icons.phone_outgoing}/>"Ring her back"
+          </button>
+        }
         <button on.click={replay.open()}>
           <Icon name={icons.cassette_tape}/>"Hear the broadcast"
         </button>
-        <button class="primary" autofocus on.click={game.start_over()}>
+        <button class.primary={not game.can_ring_back} autofocus={not game.can_ring_back} on.click={game.start_over()}>
           <Icon name={icons.rotate_ccw}/>"Try again"
         </button>
         <button on.click={booking.offer_today()}><Icon name={icons.moon}/>"Another show"</button>

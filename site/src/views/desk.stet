@@ -9,7 +9,7 @@ import ./past_shows { PastShows }
 pub view Introduction(caller: Caller) {
   var is_listing = false
 
-  is_booking = game.number is not none and game.turn == 0
+  is_booking = game.number is not none and not game.has_begun
 
   <form
     class="introduction"

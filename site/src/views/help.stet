@@ -25,7 +25,8 @@ pub view Help() {
       <p>
         <b>"The overnight show"</b>
         " is five calls in the dark. The marks beside her point to where each echo comes from, and her torch finds the radios. "
-        "The host's four seconds are for the whole show, and a call without a howl gives one back."
+        "The host's four seconds are for the whole show, and a call without a howl gives one back. "
+        "Once in a show, if he hangs up, you can ring her back and try that house again, with two seconds of his patience. Each radio only scores once."
       </p>
       <shortcuts.Sheet commands={commands.all}/>
       <button class="primary" on.click={commands.close_help()}>"Got it"</button>
