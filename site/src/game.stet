@@ -38,6 +38,7 @@ pub var show = Show(callers[0].house)
 pub var tape = List<Show>()
 
 pub live turn = @show.turn()
+pub live attempt = @show.attempt()
 pub live caller = @bill[@turn]
 pub live call = @show.call
 pub live has_begun = @show.tick > 0

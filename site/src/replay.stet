@@ -68,19 +68,19 @@ pub action save() {
 task make_recording {
   run while @is_open
 
-  turns = List.filled_by(game.tape[@last_tick].turn() + 1, turn => turn)
+  attempts = List.filled_by(game.tape[@last_tick].attempt() + 1, attempt => attempt)
   var samples = List<F32>()
-  for part in await all_of(turns, turn => await record_call(turn)) { samples.extend(part) }
+  for part in await all_of(attempts, it => await record_try(it)) { samples.extend(part) }
   @levels = (await worker.run(() => levels_in(samples))) else levels_in(samples)
   speaker.send(:load_tape(samples))
   @recording = samples
 }
 
-// Each call is recorded from silence, as it began live, so they can all be recorded at once.
-fn record_call(turn: Int) -> List<F32> {
+// Each try is recorded from silence, as it began live, so they can all be recorded at once.
+fn record_try(attempt: Int) -> List<F32> {
   var cues = List<Cue>()
   for show in game.tape[1..] {
-    if show.turn() == turn { cues.push(cue_for(game.bill[turn], show.call)) }
+    if show.attempt() == attempt { cues.push(cue_for(game.bill[show.turn()], show.call)) }
   }
 
   (await worker.run(() => record(cues))) else record(cues)

@@ -223,3 +223,73 @@ test "a show is replayed and saved as one broadcast, without its hold or its wai
   file = tab.downloads()[0]
   expect file.name == "Overnight show 9.wav" and file.body.size == 44 + ticks * 400 * 2
 }
+
+test "both tries of a call are replayed as they sounded, though the broadcast was heard between" {
+  set_time_limit(10m)
+  var night = Night(9)
+  tab = night.tab
+  night.clear_house()
+  first_try = night.show.call.ticks_taken() + 89 * 4
+  wait(8s)
+  night.take_next_call()
+  night.lose_call()
+  second_try = first_try + night.show.call.ticks_taken() + 56 * 4
+  wait(5s)
+  open_replay(tab)
+  expect tab.attribute("Position", "max") == "{second_try}"
+  expect_in_step(tab, heard_on_air())
+  tab.click("Done")
+
+  // She sets off later this time, so that the two tries don't sound alike.
+  night.ring_back()
+  expect falls_silent()
+  tab.click("Take the call")
+  night.pass(2s)
+  night.lose_call()
+  ticks = second_try + night.show.call.ticks_taken() + 56 * 4
+  wait(5s)
+  open_replay(tab)
+  expect tab.attribute("Position", "max") == "{ticks}"
+  live_show = heard_on_air()
+  for (tick, turn, radios_off) in [
+    (second_try + 30, 2, "0 of 5"),
+    (first_try + 300, 2, "1 of 5"),
+    (30, 1, "0 of 4"),
+    (second_try - 100, 2, "1 of 5"),
+    (second_try + 1, 2, "0 of 5"),
+  ] {
+    tab.type("Position", "{tick}")
+    expect_in_step(tab, live_show)
+    expect tab.texts(css(".turn dd, aside h2")) == ["{turn} of 5", "{radios_off} radios off"]
+  }
+
+  tab.type("Position", "{ticks - 100}")
+  expect_in_step(tab, live_show)
+  tab.click("Save")
+  expect becomes_true(1s, () => tab.downloads().size == 1)
+  expect tab.downloads()[0].body.size == 44 + ticks * 400 * 2
+}
+
+test "a first call that's rung back at once keeps its lost try on the tape, with its last words" {
+  set_time_limit(400s)
+  var night = Night(9)
+  tab = night.tab
+  night.lose_call()
+  second_try = night.show.call.ticks_taken() + 56 * 4
+  night.ring_back()
+  expect falls_silent()
+  start = heard_on_air().size
+  tab.click("Take the call")
+  night.pass(2s)
+  night.lose_call()
+  open_replay(tab)
+  expect tab.attribute("Position", "max") == "{second_try + night.show.call.ticks_taken() + 56 * 4}"
+  tab.click("Pause")
+  tab.type("Position", "{second_try - 1}")
+  expect tab.texts(css(".caption p")) == ["Ow. We seem to have lost her. Next caller, please!"]
+  tab.type("Position", "{second_try + 60}")
+  expect her_position(tab) == night.houses[0].start
+  tab.click("Play")
+  wait(300ms)
+  expect tick_of(listen(500ms), heard_on_air()[start..]) is some(72..=84)
+}

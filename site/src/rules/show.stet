@@ -49,6 +49,9 @@ pub fn Show.new(house: House) -> Show {
 // Which call this is, from 0.
 pub fn Show.turn(self) -> Int { @earlier.size }
 
+// Which try this is, from 0, counting through the whole show.
+pub fn Show.attempt(self) -> Int { @turn() + @ring_backs }
+
 pub fn Show.step(edit self, house: House, steering: Vector) {
   claim are_heard(@call.echoes, house, @call.doors, @call.switches, @call.body.position)
   claim @earlier == old @earlier and stay_off(old @call.switches, @call.switches)
