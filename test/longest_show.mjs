@@ -1,9 +1,9 @@
 #!/usr/bin/env node
-// Plays about the longest show that there can be on the built page. Then it replays it, jumps about
-// and saves it, and checks that the page never stops responding.
+// Plays about the longest show that there can be on the built page, with a ring back. Then it
+// replays it, jumps about and saves it, and checks that the page never stops responding.
 import assert from "node:assert/strict";
 import { setTimeout as sleep } from "node:timers/promises";
-import { calls, number } from "./support/long_show_keys.mjs";
+import { calls, lostTry, number } from "./support/long_show_keys.mjs";
 import { withPage } from "./support/page.mjs";
 
 // In milliseconds. These leave room for a busy machine: an idle one gives about 150 and 30.
@@ -14,7 +14,14 @@ const longestUsualGap = 300;
 // tenth of a second.
 function takeOver() {
   const realFrame = window.requestAnimationFrame.bind(window);
-  const settle = () => new Promise((resolve) => setTimeout(resolve));
+
+  // A timer that's set by another timer waits 4 ms at least, so each is set from a message.
+  const { port1, port2 } = new MessageChannel();
+  const settle = () =>
+    new Promise((resolve) => {
+      port1.onmessage = () => setTimeout(resolve);
+      port2.postMessage(null);
+    });
   let waiting = [];
   let now = performance.now();
   window.isManual = true;
@@ -73,16 +80,18 @@ await withPage(async ({ run, until, click }) => {
     await click("OvernightLights out");
     await run(`enter("form input", ${number})`);
   });
-  for (const [turn, digits] of calls.entries()) {
-    await timed(`Call ${turn + 1}`, async () => {
-      if (turn > 0) await click("Next caller");
+  const tries = calls.toSpliced(4, 0, lostTry);
+  for (const [index, digits] of tries.entries()) {
+    await timed(`Try ${index + 1}`, async () => {
+      if (index > 0) await click(tries[index - 1] == lostTry ? "Ring her back" : "Next caller");
       await click("Take the call");
       await run(`window.isPlayed = false; play("${digits}").then(() => isPlayed = true)`);
       await until("isPlayed");
     });
   }
 
-  assert.equal(await run(`document.querySelector(".notice p").textContent`), "30 of 30 radios off in 441.6 s");
+  // Seven radios went off in both tries of the last call.
+  assert.equal(await run(`document.querySelector(".notice p").textContent`), "30 of 30 radios off in 530.6 s");
   await run("isManual = false; frame()");
   await timed("Opening the replay", async () => {
     await click("Hear the broadcast");
@@ -90,9 +99,10 @@ await withPage(async ({ run, until, click }) => {
   });
 
   const ticks = await run(`+document.querySelector("[aria-label=Position]").max`);
-  for (const turn of [5, 1, 4]) {
-    await timed(`Jumping to call ${turn}`, async () => {
-      await run(`enter("[aria-label=Position]", ${Math.round((ticks * (turn - 0.97)) / 5)}); window.heard = peaks.length`);
+  for (const [index, turn, score] of [[5, 5, 29], [0, 1, 0], [4, 5, 22], [3, 4, 15]]) {
+    await timed(`Jumping to try ${index + 1}`, async () => {
+      await run(`enter("[aria-label=Position]", ${Math.round((ticks * (index + 0.01)) / tries.length)}); window.heard = peaks.length`);
+      await until(`document.querySelector(".score dd").textContent == "${score} of 30"`);
       await until(`document.querySelector(".turn dd").textContent == "${turn} of 5" && peaks.slice(heard).some(peak => peak > 0)`);
     });
   }

@@ -18,3 +18,7 @@ export const calls = [
     "35353531330333344344664772252" + "44".repeat(311) +
     "42252524663644444444444444446633067747348758555724",
 ];
+
+// This loses the last call after 89 seconds. She sets off four seconds sooner for its last switch,
+// and stops short of it.
+export const lostTry = calls[4].slice(0, -89) + calls[4].slice(-49, -17) + "4".repeat(58);
