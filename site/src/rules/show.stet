@@ -79,7 +79,7 @@ pub fn Show.go_on_to(edit self, house: House) {
   require @call.ending?.outcome == :cleared
   claim is_fresh(@call, house) and @call.patience == old @call.patience
   claim @earlier == old @earlier + [old @scored] and @ticks_on_air == old @ticks_on_air
-  claim @ring_backs == old @ring_backs
+  claim @ring_backs == old @ring_backs and @scored.off_count == 0
 
   // Changing houses neither drops a radio from the score nor counts one again.
   claim radios_off(self) == radios_off(old self)
@@ -89,11 +89,7 @@ pub fn Show.go_on_to(edit self, house: House) {
   @call = Call(house, patience: @call.patience, lift: @earlier.size)
 }
 
-pub fn Show.can_ring_back(self) -> Bool {
-  claim result == (@call.ending?.outcome == :cut_off and @ring_backs == 0)
-
-  @call.ending?.outcome == :cut_off and @ring_backs == 0
-}
+pub fn Show.can_ring_back(self) -> Bool { @call.ending?.outcome == :cut_off and @ring_backs == 0 }
 
 // The same call begins again, in the same house.
 pub fn Show.ring_back(edit self, house: House) {
@@ -123,10 +119,21 @@ pub fn Show.score(self) -> Score {
   // Nobody scores more radios than the houses so far have had.
   claim result.radios <= @earlier.sum(it => it.off_at.size) + @call.switches.off_at.size
 
+  // The time is that of the radio that was scored last, or 0.
+  claim is_scored_by(@scored, result.ticks)
+  claim every switches in @earlier { is_scored_by(switches, result.ticks) }
+  claim result.ticks == 0
+    or @scored.off_at.has(result.ticks)
+    or any switches in @earlier { switches.off_at.has(result.ticks) }
+
   Score {
     radios: @earlier.sum(it => it.off_count) + @scored.off_count,
-    ticks: max(@earlier.last()?.last_tick() else 0, @scored.last_tick()),
+    ticks: max(@earlier.map(it => it.last_tick()).max() else 0, @scored.last_tick()),
   }
+}
+
+spec fn is_scored_by(switches: Switches, tick: Int) -> Bool {
+  every off_at in switches.off_at { (off_at else 0) <= tick }
 }
 
 spec fn radios_off(show: Show) -> Int { show.earlier.sum(count_off) + count_off(show.scored) }

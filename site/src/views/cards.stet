@@ -113,7 +113,11 @@ pub view ShowResultCard(outcome: Outcome) {
         <button on.click={replay.open()}>
           <Icon name={icons.cassette_tape}/>"Hear the broadcast"
         </button>
-        <button class.primary={not game.can_ring_back} autofocus={not game.can_ring_back} on.click={game.start_over()}>
+        <button
+          class.primary={not game.can_ring_back}
+          autofocus={not game.can_ring_back}
+          on.click={game.start_over()}
+        >
           <Icon name={icons.rotate_ccw}/>"Try again"
         </button>
         <button on.click={booking.offer_today()}><Icon name={icons.moon}/>"Another show"</button>
