@@ -67,7 +67,8 @@ She starts in a room with no radio and its doors shut. The fourth house has at l
 the fifth has six.
 
 Shelter pays. Of shows 1 to 20, a robot that rushes to the nearest switch at 300 cm a second **wins 6
-and loses 14**. When it also shelters, it **wins 16 and loses 4**. See `overnight/player.tests`.
+and loses 14**. When it also shelters, it **wins 16 and loses 4**. Neither rings her back. See
+`overnight/player.tests`.
 
 ## The rules that it keeps
 
@@ -100,14 +101,17 @@ through the middles of doorways, to the phone.
 **Each radio counts as switched off exactly once.**
 
 - Proved: the count always equals the number of radios that are off. Every radio starts on. During a
-  call, it goes off at the first tick that leaves her within 60 cm of its switch, and at no other.
-  It then stays off, and keeps its time. See `switches.stet` and `call.stet`.
+  try, it goes off at the first tick that leaves her within 60 cm of its switch, and at no other.
+  It then stays off for that try, and keeps its time. See `switches.stet` and `call.stet`.
 - Proved: the call is won at the tick when the last radio goes off, even if it would also be lost at
   that tick, and never while one is playing. Otherwise it ends at a tick of howl that leaves the
   host no patience, or else at 90 seconds. After that, neither the switches nor the ending change.
-- Proved: a show's score is the number of radios that are off, in this house and the earlier ones.
-  Every radio in an earlier house is off, and going on to the next doesn't change that number. See
-  `show.stet`. The score's time is only tested.
+- Proved: a show's score is the number of different radios that have gone off, in this house and the
+  earlier ones, in any try. Each is scored at the time on the air when it first goes off, and the
+  score's time is the latest of those. The time on the air counts every tick of every try, up to its
+  ending. Every radio in an earlier house is scored, and going on to the next doesn't change their
+  number. See `show.stet`.
+- Only tested: that a show without a ring back scores the sum of its calls' radios and times.
 - Proved: which stars a call earns, and that adding it to the logbook keeps that caller's most stars
   and shortest time, and changes nobody else's.
 - Only tested: how she moves, how a distance is measured, what the page shows, and what it saves.
@@ -128,8 +132,12 @@ through the middles of doorways, to the phone.
 - Proved: the host begins with four seconds, loses a tick for each tick of howl up to a call's
   ending, and gets a second back, up to four, for a win without any. The next call begins with what's
   left, with every radio on and its clock at zero. The echo's rules hold at each tick of a show too.
+- Proved: a show has one ring back at most, and it leaves the score as it was. The new try has every
+  radio on and none found, its clock at zero, no howl so far, two seconds of patience, and the
+  engineer where he started before.
+- Only tested: when a ring back is offered, and that it puts her, the doors and the meter back.
 - Proved: a radio is found at the first tick that leaves it or its switch within 250 cm of her, in
-  her room, and not before. It then stays found.
+  her room, and not before. It then stays found for that try.
 - Proved: recording a score puts its show first, with the better of its two scores. The others keep
   their scores and their order, and only a 31st drops the last. See `scorebook.stet`.
 - Only tested: how much louder the engineer's decibels make her, when a score is recorded, which
@@ -151,16 +159,16 @@ through the middles of doorways, to the phone.
 **The player hears what the page shows.** All of this is only tested.
 
 - The slider sets the volume, down to silence. The sound stops for a hold, the help, a change of
-  line, and a replay that's paused or closed. A new call has nothing of the last one in it. A replay
-  is the sound of the live calls, without holds or waits, and keeps step with its picture after a
-  jump or a pause.
+  line, and a replay that's paused or closed. A new call or try has nothing of the last one in it. A
+  replay is the sound of each live try, without holds or waits, and keeps step with its picture after
+  a jump or a pause.
 - `speaker.tests` checks those by listening. The page's orders go through the port `Cable`, where a
   test puts a real deck that plays by the page's clock. That deck gives each cue exactly one tick, so
   there the replay matches sample for sample. A real device gets its cues as the frames come.
 - `test/real_output.mjs` covers the rest of the way, by measuring what the built page sends to the
   loudspeaker: the limit during a howl at full volume and in its replay, the side that the howl is
-  on, and silence at no volume. `test/longest_show.mjs` plays five calls of nearly 90 seconds each,
-  and checks that the page keeps responding while they're replayed and saved.
+  on, and silence at no volume. `test/longest_show.mjs` plays five calls and a ring back, of nearly
+  90 seconds each, and checks that the page keeps responding while they're replayed and saved.
 - If the browser refuses to resume the sound, as a busy phone may, the page says so, and tries again
   whenever a call or a replay starts or goes on. `test/interrupted_sound.mjs` simulates that.
 
