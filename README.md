@@ -72,31 +72,37 @@ and loses 14**. When it also shelters, it **wins 16 and loses 4**. Neither rings
 
 ## The rules that it keeps
 
-The proofs are about the plain functions in `rules/` and `sound/`, when they return. That the page
-calls them with the right values is only tested. So is that they never hang or panic, except where
-this says otherwise.
+A call moves on in ticks, 60 to a second. The proofs are about the plain functions in `rules/`,
+`sound/` and `overnight/`. All the rules below rely on these things, which are only tested:
+
+- That the page gives those functions the right values, and shows, plays and saves their answers.
+- That each tick of a show moves its call on by exactly one tick. A line is a show of one call.
+- How she moves, how a distance is measured, and which room a spot is in.
+- How the radios' echoes add up, how the meter answers to them, and when that counts as a howl.
+- That the functions never hang or panic, except where that's called proved.
 
 **The echo follows the paths that lose least, through the doors as they stand now.** The brief says
 "quietest-loss", which is taken to mean the least loss. Sound goes in straight lines from a radio,
 through the middles of doorways, to the phone.
 
-- Proved: after every tick, each radio that's on is heard by a real route, and no route of any length
-  loses less, given where the doors and the phone are at that tick. A radio has no echo only if it's
-  off or has no route, and one that's off never has one. See `paths.stet`, `echo.stet` and `Call.step`.
-- Proved: an echo's corners are that route's, and its gain is the radio's power less that route's loss.
-- Proved: each doorway's loss comes from its own door, both ways. It's 13.5 dB when that's shut, and
-  1.5 when it's wide open or there's none. Opening any doors further never makes a doorway, a route
-  or an echo lose more. See `soundscape.stet` and `opening_doors_muffles_nothing`.
-- Proved: until she's cut off, by the host or the news, the meter is moved on by that tick's loop
-  gain. In the cue for the sound, each radio has its own echo's gain, or zero if it has no echo, times
-  factors that are the same for every radio. See `Call.gain_from` and `cue.stet`.
-- Proved: once she's cut off, the cue has no radio, sock, bump or switch in it.
-- Only tested: which room a spot is in, where a doorway's middle is and which rooms it joins, and
-  what a step loses to distance, a corner, furniture or a door that's ajar. The proofs take those
-  from the code. So too how the echoes add up to the loop gain, how the meter answers to it, the size
-  of those factors, and turning it all into samples and pictures. The dots are measured in turns, so
-  they lag by about ten frames.
-- Checked at run time: that there's a door or an arch for each doorway.
+- Proved: after every tick, each radio that's on is heard by a real route, and no other route loses
+  less, given where the doors and the phone are then. A radio has no echo just when it's off or has
+  no route. See `paths.stet`, `echo.stet` and `Call.step`.
+- Proved: an echo turns at that route's corners, and is as loud as its radio, less what the route
+  loses.
+- Proved: opening any doors further never makes an echo lose more. See
+  `opening_doors_muffles_nothing`.
+- Proved: each doorway is rated by its own door, the same both ways: 13.5 dB when that's shut, and
+  1.5 dB when it's wide open or there's none. See `soundscape.stet`.
+- Only tested: how much a route loses. That covers distance, corners, furniture, a door that's ajar,
+  and that a doorway's rating is counted at all. So is which rooms a doorway joins, and where.
+- Proved: while she's on the line, the meter is moved on by each tick's own echoes. The synthesizer
+  is told to play each radio in proportion to its echo, and one with no echo not at all. See
+  `Call.gain_from` and `cue.stet`.
+- Proved: once the host or the news has cut her off, the synthesizer is given no radio, sock, bump
+  or switch to play.
+- Only tested: how loud the echoes are as a whole, and the sound and the pictures that are made from
+  them. The dots are measured in turns, so they lag by about ten frames.
 
 **Each radio counts as switched off exactly once.**
 
@@ -106,38 +112,40 @@ through the middles of doorways, to the phone.
 - Proved: the call is won at the tick when the last radio goes off, even if it would also be lost at
   that tick, and never while one is playing. Otherwise it ends at a tick of howl that leaves the
   host no patience, or else at 90 seconds. After that, neither the switches nor the ending change.
-- Proved: a show's score is the number of different radios that have gone off, in this house and the
-  earlier ones, in any try. Each is scored at the time on the air when it first goes off, and the
-  score's time is the latest of those. The time on the air counts every tick of every try, up to its
-  ending. Every radio in an earlier house is scored, and going on to the next doesn't change their
-  number. See `show.stet`.
+- Proved: a show's score is the number of different radios that have gone off, in any of its houses
+  and tries. Going on to the next house doesn't change it. See `show.stet`.
+- Proved: the score's time is the time on the air when its last radio first went off. That counts
+  every try, up to its ending.
 - Only tested: that a show without a ring back scores the sum of its calls' radios and times.
-- Proved: which stars a call earns, and that adding it to the logbook keeps that caller's most stars
-  and shortest time, and changes nobody else's.
-- Only tested: how she moves, how a distance is measured, what the page shows, and what it saves.
+- Proved: which stars a call earns. Recording it keeps that caller's most stars and shortest time,
+  and changes nobody else's. See `caller.stet` and `logbook.stet`.
 
-**In a show, she can slide to every switch.**
+**In a show, she can slide to every switch.** Each house is checked as it's drawn. One that fails is
+thrown away, and another is drawn.
 
-- Checked for every house as it's drawn, by a check that's proved: there's a lane from her start to
-  each switch that keeps her 30 cm clear of the walls, the furniture, the radios, and each door at
-  either end of its swing. A house that fails is thrown away, and another is drawn. The counts of
-  rooms and radios, and that no radio starts in the torchlight, are checked and proved in the same
-  way. See `lanes.stet`, `home.stet` and `bill.stet`.
-- Only tested: that a house which passes is soon found, where those barriers are, and that she can
-  really slide along a lane, pushing the doors aside. So too that the houses are furnished, that
-  they vary, and that a number always has the same ones.
+- Proved of that check: a house that passes has a lane from her start to each switch, 30 cm clear of
+  every barrier. It also has three to six rooms, the right number of radios for its call, and none
+  in sight of her start. See `lanes.stet`, `home.stet` and `bill.stet`.
+- Only tested: that the barriers are the walls, the furniture, the radios, and each door at either
+  end of its swing, and that she can really slide along a lane, pushing the doors aside.
+- Only tested: that a house which passes is soon found, that the houses are furnished and vary, and
+  that a number always has the same ones.
+- Not proved, and with no test of their own: that the fourth house has at least five rooms and the
+  fifth has six, and that she starts in a shut room with no radio.
 
-**The studio, the torch and the scorebook follow the rules above.**
+**The host, the ring back, the torch and the past shows follow the overnight show's rules.**
 
-- Proved: the host begins with four seconds, loses a tick for each tick of howl up to a call's
-  ending, and gets a second back, up to four, for a win without any. The next call begins with what's
-  left, with every radio on and its clock at zero. The echo's rules hold at each tick of a show too.
-- Proved: a show has one ring back at most, and it leaves the score as it was. The new try has every
-  radio on and none found, its clock at zero, no howl so far, two seconds of patience, and the
-  engineer where he started before.
-- Only tested: when a ring back is offered, and that it puts her, the doors and the meter back.
-- Proved: a radio is found at the first tick that leaves it or its switch within 250 cm of her, in
-  her room, and not before. It then stays found for that try.
+- Proved: the host begins with four seconds of patience. Each tick of howl costs him a tick, up to
+  the call's ending, and a win without any gives a second back, up to four. The next call begins
+  with what's left, with every radio on and its clock at zero.
+- Proved: a show never counts more than one ring back, and ringing back leaves the score as it was.
+  The new try has every radio on and none found, its clock at zero, no howl so far, two seconds of
+  patience, and the engineer where he started before.
+- Only tested: when a ring back is offered, that each one is counted, and that it puts her, the
+  doors and the meter back.
+- Proved: her torch lights whatever is within 250 cm of her, in her own room, and nothing else. A
+  radio is found at the first tick when it's in sight, and stays found for that try.
+- Only tested: that a radio is in sight just when the torch lights it or its switch.
 - Proved: recording a score puts its show first, with the better of its two scores. The others keep
   their scores and their order, and only a 31st drops the last. See `scorebook.stet`.
 - Only tested: how much louder the engineer's decibels make her, when a score is recorded, which
@@ -145,13 +153,14 @@ through the middles of doorways, to the phone.
 
 **The real output never passes a comfortable volume.**
 
-- Proved: every sample that `Deck.fill` gives the audio device is at most 0.3 of full scale, which is
-  about -10 dB. That holds live and in a replay, whatever the volume or the state of the loop, even
-  if that's infinite or not a number, and `Deck.fill` never panics. See `deck.stet` and `limit.stet`.
-- Proved: every sample in a saved file has the same limit. See `wav.stet`.
+- Proved: every sample that the page's player, the deck, gives the audio device is at most 0.3 of
+  full scale, which is about -10 dB. That holds live and in a replay, at any volume, however wild
+  the echo gets. Giving out those samples never panics. See `deck.stet` and `limit.stet`.
+- Proved: every sample in a saved file has the same limit. The file's header, which tells other
+  programs how to read them, is only tested. See `wav.stet`.
 - Checked by the compiler: no file but `speaker.stet` can call the browser's sound functions.
-- Only tested: that this file plays the deck, and nothing else, and that no view has a tag such as
-  `<audio>`, which the compiler would allow.
+- Only tested: that `speaker.stet` plays the deck and nothing else, and that no view has a tag such
+  as `<audio>`, which the compiler would allow.
 - Only tested: how loud it seems, since the proved limit is on peaks. A howl is equally loud in every
   house, and in Doris's kitchen it's under 9 dB louder than the speech before it. No page can limit
   the device's own volume knob.
@@ -163,8 +172,8 @@ through the middles of doorways, to the phone.
   replay is the sound of each live try, without holds or waits, and keeps step with its picture after
   a jump or a pause.
 - `speaker.tests` checks those by listening. The page's orders go through the port `Cable`, where a
-  test puts a real deck that plays by the page's clock. That deck gives each cue exactly one tick, so
-  there the replay matches sample for sample. A real device gets its cues as the frames come.
+  test puts a real deck that plays by the page's clock. There the replay matches sample for sample.
+  A real device is told what to play as the frames come, so its timing can differ a little.
 - `test/real_output.mjs` covers the rest of the way, by measuring what the built page sends to the
   loudspeaker: the limit during a howl at full volume and in its replay, the side that the howl is
   on, and silence at no volume. `test/longest_show.mjs` plays five calls and a ring back, of nearly
@@ -189,8 +198,8 @@ but nobody has judged it by ear.
 
 The echo is a real delay loop, with a tap for each radio. The meter follows a simpler model with the
 same gain, and as it nears the top, a whistle is fed into the loop so that the two agree. The replay
-is synthesized again from the same cues as the live sound. It's in mono, since it came down a phone
-line, where the player also hears which side each echo is on.
+is synthesized again, tick by tick, just as the live sound was. It's in mono, since it came down a
+phone line, where the player also hears which side each echo is on.
 
 The page uses Stet's look, icons, tabs, dialog and shortcuts, and a data_table for the past shows.
 The cards for a pause and a result aren't dialogs, since those are modal, and the switchboard and the
