@@ -1,5 +1,55 @@
 # Reviews
 
+## 8 January 2027, a second look after "Ring her back"
+
+**One small bug,** seen on the built page in Chromium. It loses nothing that's saved.
+
+### The bug
+
+**After the browser's Back button, a replay's sound is out of step with its picture.**
+
+- Input: take Doris's call, and hold the up arrow until the host hangs up. Choose "Hear the
+  broadcast". After 1.5 s, go to another page in the same tab. Wait 12 s, and go Back.
+- Right answer: the sound and the picture are at the same moment, whether playing or paused.
+  README.md says that "the player hears what the page shows", and that a replay keeps step with
+  its picture.
+- What it did: the picture was at the end of the tape, with "Off air", a clear meter and a Play
+  button. But the sound went on by itself from where it had been left, and played the whole howl.
+  It lasted 10 s, with no Pause button to stop it. After 3 s away, the picture ran about 3 s ahead
+  of the sound to the end. A replay that's only hidden behind another tab keeps step.
+
+### For the owner to decide
+
+1. **Should an arrow be able to abandon a show that's on the air?** In show 7's first call, I pressed
+   Shift+Tab four times, which is one past the volume slider, and then the left arrow. The show was
+   gone, and Winnie stood by. Commit 6f95a7f meant the keyboard to change lines that way. But
+   README.md says that "during a call the arrows are for steering", and sends players to that slider.
+2. **Should the page work in a high contrast theme?** With forced colors emulated, dark or light,
+   the host's patience and the radios' bars can't be seen at all. Nothing else shows his patience
+   during a call.
+3. **Should the arrows wind a replay that's playing?** With the position slider focused, holding the
+   left arrow for 2 s left it where it began, and the right arrow went no faster than playing.
+4. **Does the longest show have to replay on a phone?** Its tab took about 550 MB by the last call,
+   and about 950 MB to replay and save. That didn't grow much over four replays. I had no phone.
+
+### What I tried
+
+All on the built page. Only what's above went wrong.
+
+- The five lines, each won three times. A separate model agreed with about 55,000 readings of the
+  radios' bars, and with the switches, the host's patience and the stars. A win at exactly 20 s earned
+  Odile's star for time, and one a tick later didn't. The bests were right after a reload.
+- Screens of 24 to 240 frames a second, and sound devices of 8 to 192 kHz. The clock, the howl's
+  pitch and the limit held. With the processor slowed six times, the call slowed down and went on.
+- A real download, with a change of line as it was saved. Python read it as a WAV file of the right
+  length, within the limit.
+- Leaving a live call and going Back, which found her on hold and silent.
+- Twelve time zones, some of them unknown to the browser, and Thai, Persian and Arabic locales.
+  Today's number matched the browser's date in each.
+- 1,500 show numbers, about half of them dates. Each took under 0.1 s to draw.
+- Letting go of a finger, the mouse or a key outside the house, in a dialog, or after turning an
+  emulated phone. Nothing stayed pressed. Also two mouse buttons at once, and large text.
+
 ## 8 January 2027, after "Ring her back"
 
 **No bug found.**
