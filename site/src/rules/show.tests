@@ -2,6 +2,7 @@ import ./call { Ending }
 import ./echo { gain_of }
 import ./geometry { point, rect }
 import ./house { Room, radio }
+import ./scorebook { Scorebook }
 
 const her_spot = point(100.0, 100.0)
 const far_off = point(9000.0, 100.0)
@@ -228,6 +229,50 @@ test "she can't be rung back during a call, after a win, or after the news" {
   expect not show.can_ring_back()
   if each(true, false) { clear(edit show) } else { run_until(edit show, 90 * 60) }
   expect show.call.ending is not none and not show.can_ring_back()
+}
+
+// The first four calls take 15 seconds each.
+fn at_fifth_call() -> Show {
+  var show = new_show()
+  for _ in 0..4 {
+    clear_at(edit show, 15)
+    take_next(edit show)
+  }
+
+  show
+}
+
+fn won_in(ticks: Int) -> Show {
+  var show = at_fifth_call()
+  run_until(edit show, ticks - 60 * 60 - 1)
+  clear(edit show)
+  show
+}
+
+// He hangs up 20 seconds into the fifth call, with one radio left. She's rung back, and switches
+// off only that one, at this time on the air.
+fn rung_back_for_last_radio(ticks: Int) -> Show {
+  var show = at_fifth_call()
+  run_tick(edit show, pressed: 7)
+  hang_up_at(edit show, 20)
+  ring_back(edit show)
+  run_until(edit show, ticks - 80 * 60 - 1)
+  show.step(house_with(8, first: 7, pressed: 8), Vector {})
+  show
+}
+
+fn lost_with_all_scored_in(ticks: Int) -> Show {
+  var show = rung_back_for_last_radio(ticks)
+  run_until(edit show, 90 * 60)
+  expect show.call.ending?.outcome == :out_of_time and show.score().radios == 30
+  show
+}
+
+test "a lost show with 30 radios in 85.5 s doesn't replace a win in 113.7 s" {
+  var book = Scorebook()
+  book.record(2, won_in(6822).score())
+  book.record(2, lost_with_all_scored_in(5130).score())
+  expect book.best_for(2)?.ticks == 6822
 }
 
 type Play = dawdle(ticks: u8) | reach(radio: Radios) | reach_all | howl
