@@ -1,11 +1,29 @@
 // How well an overnight show went.
-import json { Json }
 import ./logbook { Ticks }
 import ./ticks { clock }
 
-// `ticks` is the time on the air up to the last radio that was switched off.
-pub data Score { radios: Size, ticks: Ticks }
-pub Score is Json
+const all_radios = 30
+
+// `ticks` is the time on the air up to the last radio that was switched off. After a ring back, a
+// show can score every radio and still be lost.
+pub data Score { radios: Size, ticks: Ticks, is_won: Bool = false }
+  where not is_won or radios == all_radios
+
+// A score that was saved without `is_won` is a win just when it has every radio. This isn't a new
+// version of the record, since an older page that's still open would then throw all the scores
+// away.
+pub data SavedScore { radios: Size, ticks: Ticks, is_won: Bool? = none }
+
+pub Score is StandIn {
+  fn stand_in(self) -> SavedScore {
+    SavedScore { radios: @radios, ticks: @ticks, is_won: @is_won }
+  }
+
+  fn from_stand_in(take saved: SavedScore) -> Score? {
+    is_won = saved.radios == all_radios and saved.is_won != false
+    Score { radios: saved.radios, ticks: saved.ticks, is_won }
+  }
+}
 
 pub fn Score.beats(self, other: Score) -> Bool {
   claim result == (@radios > other.radios or (@radios == other.radios and @ticks < other.ticks))

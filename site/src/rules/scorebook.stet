@@ -30,6 +30,11 @@ pub fn Scorebook.record(edit self, number: ShowNumber, score: Score) {
   claim @entries.first()
     == Entry { number, best: if score.beats(earlier) { score } else { earlier } }
 
+  // Only a quicker win replaces a win, and a win is never passed over for a show that wasn't won.
+  claim @best_for(number) is some(best)
+    and best.is_won == (earlier.is_won or score.is_won)
+    and if earlier.is_won { best == earlier or best.ticks < earlier.ticks }
+
   // The others keep their scores and their order, and only a 31st drops the last of them.
   spec others = without(old @entries, number)
   claim @entries[1..] == others[..min(others.size, 29)]

@@ -27,3 +27,29 @@ test "a 31st number drops the one that was last recorded longest ago" {
     == [31, 1] + List.filled_by(28, index => 30 - index)
   expect book.best_for(1) == score(1, 60) and book.best_for(2) is none
 }
+
+test "a score from before wins were saved is a win just when it has 30 radios" {
+  radios = each(0..31)
+  saved = json.fill(`{"entries":[{"number":2,"best":{"radios":?,"ticks":5736}}]}`, radios)
+  expect json.try_decode<Scorebook>(saved)?.best_for(2)
+    == Score { radios, ticks: 5736, is_won: radios == 30 }
+}
+
+test "30 radios are read back as they were saved, won or lost" {
+  var book = Scorebook()
+  book.record(2, Score { radios: 30, ticks: 5130, is_won: each(true, false) })
+  expect json.try_decode<Scorebook>(json.encode(book)) == book
+}
+
+// This is how the page read its scores before wins were saved.
+data OlderScore { radios: Int, ticks: Int }
+data OlderEntry { number: Int, best: OlderScore }
+data OlderBook { entries: List<OlderEntry> }
+OlderBook is Json
+
+test "an older page that's still open can read the scores that this one saves" {
+  var book = Scorebook()
+  book.record(2, Score { radios: 30, ticks: 6822, is_won: true })
+  expect json.try_decode<OlderBook>(json.encode(book))?.entries
+    == [OlderEntry { number: 2, best: OlderScore { radios: 30, ticks: 6822 } }]
+}

@@ -8,6 +8,7 @@ import ./score { Score }
 import ./switches { Switches, stay_off }
 import ./ticks { ticks_a_second }
 
+const calls_to_win = 5
 const ring_back_patience = 2 * ticks_a_second
 
 pub type Show {
@@ -99,7 +100,7 @@ pub fn Show.ring_back(edit self, house: House) {
   claim identical(self, Show { ..old self, call: @call, ring_backs: 1 })
 
   // The player loses nothing by it.
-  claim @score() == (old self).score()
+  claim if (old self).score() returns before { @score() == before }
 
   @call = Call(house, patience: ring_back_patience, lift: @call.lift)
   @ring_backs += 1
@@ -126,9 +127,16 @@ pub fn Show.score(self) -> Score {
     or @scored.off_at.has(result.ticks)
     or any switches in @earlier { switches.off_at.has(result.ticks) }
 
+  // A show is won when its fifth house is cleared, and so never with a radio playing.
+  claim result.is_won == (@earlier.size == 4 and @call.ending?.outcome == :cleared)
+  claim if result.is_won {
+    every off_at in @call.switches.off_at { off_at is not none }
+  }
+
   Score {
     radios: @earlier.sum(it => it.off_count) + @scored.off_count,
     ticks: max(@earlier.map(it => it.last_tick()).max() else 0, @scored.last_tick()),
+    is_won: @turn() + 1 == calls_to_win and @call.ending?.outcome == :cleared,
   }
 }
 

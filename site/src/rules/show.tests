@@ -142,6 +142,7 @@ test "the score adds up each call's radios, and its time to its last switch" (mo
     expected = Score {
       radios: calls_won.radios + show.call.switches.off_count,
       ticks: calls_won.ticks + show.call.switches.last_tick(),
+      is_won: calls_won.radios + show.call.switches.off_count == 30,
     }
 
     expect show.score() == expected
@@ -268,6 +269,14 @@ fn lost_with_all_scored_in(ticks: Int) -> Show {
   show
 }
 
+test "a show is won when its fifth house is cleared, and not when its last radio is scored" {
+  expect not at_fifth_call().score().is_won
+  var show = rung_back_for_last_radio(6000)
+  expect show.score() == Score { radios: 30, ticks: 6000, is_won: false }
+  clear_at(edit show, 30)
+  expect show.score() == Score { radios: 30, ticks: 6000, is_won: true }
+}
+
 test "a lost show with 30 radios in 85.5 s doesn't replace a win in 113.7 s" {
   var book = Scorebook()
   book.record(2, won_in(6822).score())
@@ -298,6 +307,7 @@ test "the score is the different radios that went off, up to the last of them" (
       }
     }
 
+    expected.is_won = radios == 8 and show.call.switches.off_count == 8
     expect show.score() == expected
     ending = show.call.ending else continue
     ticks_before += ending.tick
