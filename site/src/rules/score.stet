@@ -26,9 +26,13 @@ pub Score is StandIn {
 }
 
 pub fn Score.beats(self, other: Score) -> Bool {
-  claim result == (@radios > other.radios or (@radios == other.radios and @ticks < other.ticks))
+  claim if @is_won != other.is_won {
+    result == @is_won
+  } else {
+    result == (@radios > other.radios or (@radios == other.radios and @ticks < other.ticks))
+  }
 
-  (@radios, other.ticks) > (other.radios, @ticks)
+  (@is_won, @radios, other.ticks) > (other.is_won, other.radios, @ticks)
 }
 
 pub fn Score.in_words(self) -> Text { "{@radios.with_noun("radio", "radios")} in {clock(@ticks)}" }

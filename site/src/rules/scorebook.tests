@@ -15,6 +15,23 @@ test "more radios is better, and then less time" {
   }
 }
 
+fn win(seconds: Ticks) -> Score { Score { radios: 30, ticks: seconds * 60, is_won: true } }
+
+test "a win beats any show that wasn't won, and then only a quicker win replaces it" {
+  var book = Scorebook()
+  for (latest, best) in [
+    (score(30, 85), score(30, 85)),
+    (win(113), win(113)),
+    (win(120), win(113)),
+    (score(30, 85), win(113)),
+    (score(4, 12), win(113)),
+    (win(100), win(100)),
+  ] {
+    book.record(2, latest)
+    expect book.entries == [Entry { number: 2, best }]
+  }
+}
+
 test "a 31st number drops the one that was last recorded longest ago" {
   var book = Scorebook()
   for number in 1..=30 { book.record(number, score(number, 60)) }
