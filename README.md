@@ -55,7 +55,8 @@ switch. The page offers today's local date. Spaces round a number, and zeros bef
   last of them. Holds, last words and waits don't count.
 - A show is won when its fifth house is cleared. For a number's best, a won show beats any that
   wasn't won. Otherwise more radios is better, and then less time. A score that was saved before the
-  page kept track of wins counts as a win just when it has 30 radios.
+  page kept track of wins counts as a win just when it has 30 radios. The result and Past shows both
+  say when the best is a win.
 - A ring back leaves the score as it stood, and all of the lost try, up to the hang-up, is in the time
   of any radio that's scored later. A radio that was scored in the lost try has to be switched off
   again to clear the house, but **it doesn't score again**, and that doesn't move the score's time.

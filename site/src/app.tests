@@ -1,6 +1,9 @@
 import test_tabs { BoundingBox, BrowserTab, becomes_true, css, open_tab, wait }
 import ./night { Night }
-import ./playing { her_position, lead_through, loiter_by_radio, on_air, page_in, winning_route }
+import ./playing {
+  her_position, lead_through, loiter_by_radio, on_air, page_in, save_best, winning_route,
+}
+import ./rules/score { Score }
 
 with test_tabs
 
@@ -163,6 +166,10 @@ test "the offer to ring her back fits too, and leaves the captions beside it on 
   var night = Night(9)
   tab = night.tab
   night.lose_call()
+  expect_result_in_view(tab)
+
+  // A win makes the line about her best longer.
+  save_best(tab, 9, Score { radios: 30, ticks: 26000, is_won: true })
   expect_result_in_view(tab)
   for (width, height) in [(1200, 620), (1366, 690)] {
     tab.resize(width, height)

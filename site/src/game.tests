@@ -1,6 +1,7 @@
 import test_tabs { BrowserTab, css, wait }
 import ./night { Night }
-import ./playing { booked, her_position, overnight_tab, page_in, past_shows }
+import ./playing { booked, her_position, overnight_tab, page_in, past_shows, save_best }
+import ./rules/score { Score }
 import ./rules/ticks { clock }
 
 with test_tabs
@@ -13,6 +14,9 @@ test "a show is five calls, to a host who remembers, and ends when the last is c
   set_time_limit(20m)
   var night = Night(9), ticks = 0, least_patience = 240
   tab = night.tab
+
+  // A lost show has scored every radio, and sooner than this one will.
+  save_best(tab, 9, Score { radios: 30, ticks: 600, is_won: false })
   for turn, radios in [4, 9, 15, 22, 30] {
     left = night.show.call.patience
     least_patience = min(least_patience, left)
@@ -31,9 +35,40 @@ test "a show is five calls, to a host who remembers, and ends when the last is c
   expect least_patience < 240
   expect tab.texts(css(".notice :is(h2, button)"))
     == ["Quiet till morning", "Hear the broadcast", "Try again", "Another show"]
+  expect tab.is_visible("Your best in show 9 is a win with 30 radios in {clock(ticks)}.")
 
   // The callers' own lines have earned nothing by it.
   expect tab.stored(:local, "logbook") is none
+  tab.reload()
+  expect past_shows(tab) == ["9", "Win 30", clock(ticks)]
+}
+
+test "a show that scores all 30 radios and is then lost leaves a slower win as the best" {
+  set_time_limit(20m)
+  var night = Night(2)
+  tab = night.tab
+  save_best(tab, 2, Score { radios: 30, ticks: 6822, is_won: true })
+  for _ in 0..4 {
+    night.clear_house()
+    night.take_next_call()
+  }
+
+  night.play_until(call => call.switches.off_count == 7)
+  night.lose_call()
+  last = night.show.call.switches.off_at.find(none) else panic("one radio is left")
+  night.ring_back()
+  tab.click("Take the call")
+  night.play_until(call => not call.switches.is_on(last), first: last)
+  night.lose_call()
+  ticks = night.show.score().ticks
+  expect ticks < 6822
+  expect tab.texts(css(".notice :is(h2, p)")) == [
+    "The host hung up",
+    "30 of 30 radios off in {clock(ticks)}",
+    "Your best in show 2 is a win with 30 radios in 113.7 s.",
+  ]
+  tab.reload()
+  expect past_shows(tab) == ["2", "Win 30", "113.7 s"]
 }
 
 test "the next call waits until it's taken, and R starts over from there too" {

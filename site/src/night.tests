@@ -41,9 +41,9 @@ pub fn Night.start_over(edit self) {
   @show = Show(@houses[0])
 }
 
-// This stops early if the call ends.
-pub fn Night.play_until(edit self, is_done: fn(Call) -> Bool) {
-  var player = Player(:shelters, @house())
+// This stops early if the call ends. She heads for the radio `first`, and then for the nearest.
+pub fn Night.play_until(edit self, is_done: fn(Call) -> Bool, first: Int? = none) {
+  var player = Player(:shelters, @house(), goal: first)
   while @show.call.ending is none and not is_done(@show.call) {
     @hold_keys(nearest_keys(player.steering(@show.call)))
     @pass(100ms)

@@ -1,7 +1,11 @@
 // Steps and questions that the page tests share.
+import json
 import test_tabs { BrowserTab, becomes_true, css, open_tab }
 import ./game { Phase }
 import ./rules/geometry { Vector, point }
+import ./rules/score { Score }
+import ./rules/scorebook { Scorebook }
+import ./rules/show_number { ShowNumber }
 
 pub const plan = css(".plan [role=img]")
 
@@ -25,6 +29,12 @@ pub fn booked(number: Int) -> BrowserTab {
   tab.click(overnight_tab)
   tab.type("Show number", "{number}")
   tab
+}
+
+pub fn save_best(tab: BrowserTab, number: ShowNumber, best: Score) {
+  var book = Scorebook()
+  book.record(number, best)
+  tab.store(:local, "scorebook", json.encode(book))
 }
 
 // Opens the list, and returns its cells.

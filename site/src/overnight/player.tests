@@ -84,9 +84,9 @@ pub type Player {
   shelter: Vector? = none,
 }
 
-pub fn Player.new(style: Style, house: House) -> Player {
+pub fn Player.new(style: Style, house: House, goal: Int? = none) -> Player {
   tolls = tolls_in(house)
-  Player { style, house, maps: house.radios.map(set => distances_to(set.switch, tolls)) }
+  Player { style, house, goal, maps: house.radios.map(set => distances_to(set.switch, tolls)) }
 }
 
 pub fn Player.steering(edit self, call: Call) -> Vector {

@@ -35,4 +35,7 @@ pub fn Score.beats(self, other: Score) -> Bool {
   (@is_won, @radios, other.ticks) > (other.is_won, other.radios, @ticks)
 }
 
-pub fn Score.in_words(self) -> Text { "{@radios.with_noun("radio", "radios")} in {clock(@ticks)}" }
+pub fn Score.in_words(self) -> Text {
+  tally = "{@radios.with_noun("radio", "radios")} in {clock(@ticks)}"
+  if @is_won { "a win with {tally}" } else { tally }
+}

@@ -52,6 +52,16 @@ test "a score from before wins were saved is a win just when it has 30 radios" {
     == Score { radios, ticks: 5736, is_won: radios == 30 }
 }
 
+test "such a win outlasts a quicker lost show, and such a loss is bettered as before" {
+  saved = `{"entries":[{"number":2,"best":{"radios":30,"ticks":5736}},`
+    + `{"number":9,"best":{"radios":5,"ticks":900}}]}`
+  var book = json.decode<Scorebook>(saved)
+  book.record(2, Score { radios: 30, ticks: 5568 })
+  book.record(9, score(6, 26))
+  expect book.entries.map(it => it.best.in_words())
+    == ["6 radios in 26.0 s", "a win with 30 radios in 95.6 s"]
+}
+
 test "30 radios are read back as they were saved, won or lost" {
   var book = Scorebook()
   book.record(2, Score { radios: 30, ticks: 5130, is_won: each(true, false) })

@@ -77,7 +77,6 @@ pub view ResultCard(outcome: Outcome) {
 
 pub view ShowResultCard(outcome: Outcome) {
   score = game.show.score()
-  is_won = outcome == :cleared and not game.has_next_call
 
   <section
     class="notice result"
@@ -85,7 +84,7 @@ pub view ShowResultCard(outcome: Outcome) {
     on.keydown={controls.keep_from_scrolling(event)}
   >
     <h2>
-      if is_won { "Quiet till morning" } else { {headline(outcome)} }
+      if score.is_won { "Quiet till morning" } else { {headline(outcome)} }
     </h2>
     <p role="status">
       "{score.radios} of {game.radios_in_show} radios off in {clock(score.ticks)}"

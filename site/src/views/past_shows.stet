@@ -7,7 +7,7 @@ import ../rules/scorebook { Entry }
 import ../rules/show_number { ShowNumber }
 import ../rules/ticks { clock }
 
-pub data Row { number: ShowNumber, radios: Int, ticks: Int }
+pub data Row { number: ShowNumber, radios: Int, ticks: Int, is_won: Bool }
 pub Row is fields.Fields
 
 const columns = [
@@ -17,8 +17,13 @@ const columns = [
 ]
 
 pub view PastShows(entries: [Entry], on.choose: ShowNumber, on.close) {
-  live rows =
-    entries.map(it => Row { number: it.number, radios: it.best.radios, ticks: it.best.ticks })
+  live rows = entries.map(it => Row {
+    number: it.number,
+    radios: it.best.radios,
+    ticks: it.best.ticks,
+    is_won: it.best.is_won,
+  })
+
   live table = data_table.table(@rows, row => "{row.number}", columns, is_paged: false)
 
   <dialog.Dialog aria-label="Past shows" on.close={on.close()}>
@@ -33,7 +38,10 @@ pub view PastShows(entries: [Entry], on.choose: ShowNumber, on.close) {
       >
         view cell(row, field) {
           match field {
-            "radios" => "{row.radios}"
+            "radios" => {
+              if row.is_won { <b class="success">"Win "</b> }
+              "{row.radios}"
+            }
             "ticks" => "{clock(row.ticks)}"
             else => <button
               class="small"

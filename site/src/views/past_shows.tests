@@ -1,7 +1,8 @@
 import test_tabs { BrowserTab, css, open_blank_tab, open_tab, role }
 import ../night { Night }
 import ../overnight/bill { callers_for }
-import ../playing { her_position, past_shows }
+import ../playing { her_position, past_shows, save_best }
+import ../rules/score { Score }
 
 with test_tabs
 
@@ -31,6 +32,23 @@ test "a past show is listed with its best, and can be played again" {
   expect her_position(tab) == callers_for(102)[0].house.start
 }
 
+test "of the scores from before wins were saved, those with 30 radios are listed as wins" {
+  tab = page_with_scores([130, 129, 105])
+  expect past_shows(tab)
+    == ["130", "Win 30", "300.0 s", "129", "29", "290.0 s", "105", "5", "50.0 s"]
+}
+
+test "nothing calls a lost show a win, though it scored 30 radios" {
+  set_time_limit(240s)
+  var night = Night(9)
+  tab = night.tab
+  save_best(tab, 9, Score { radios: 30, ticks: 5130, is_won: false })
+  night.lose_call()
+  expect tab.is_visible("Your best in show 9 is 30 radios in 85.5 s.")
+  tab.reload()
+  expect past_shows(tab) == ["9", "30", "85.5 s"]
+}
+
 test "every column of the list is in view, on a phone too" {
   tab = open_blank_tab()
   tab.store(
@@ -43,7 +61,7 @@ test "every column of the list is in view, on a phone too" {
   _ = past_shows(tab)
   frame = tab.bounding_box(role(:dialog))
   for cell in tab.bounding_boxes(css("td")) { expect cell.x + cell.width <= frame.x + frame.width }
-  expect not tab.overflows_horizontally(css("td:first-child"))
+  expect not tab.overflows_horizontally(css("td"))
 }
 
 test "the list is empty at first, and if it has been tampered with" {
