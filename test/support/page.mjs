@@ -51,6 +51,6 @@ export function withPage(steps) {
     await send("Page.addScriptToEvaluateOnNewDocument", { source: `(${tapLoudspeaker})()` });
     await send("Page.navigate", { url });
     await until(`!!${button("Take the call")}`);
-    await steps({ run, until, click, sendKey });
+    await steps({ send, run, until, click, sendKey });
   });
 }
