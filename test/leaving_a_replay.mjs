@@ -1,28 +1,111 @@
 #!/usr/bin/env node
-// The browser keeps a page that's left, with its sound stopped, and wakes it on Back. A page test
-// can't do that, so this leaves a replay on the built page, and listens when it returns.
+// The browser stops the sound of a page that's left or frozen, while the clock goes on. A page test
+// can't do that, so this goes away from a replay on the built page in each way, and listens after.
 import assert from "node:assert/strict";
 import { setTimeout as sleep } from "node:timers/promises";
 import { button, withPage } from "./support/page.mjs";
 
-const position = `+document.querySelector("[aria-label=Position]")?.value`;
+const slider = `document.querySelector("[aria-label=Position]")`;
+const position = `+${slider}?.value`;
+
+// In ticks. A second leaves room for a busy machine, and each absence is three times as long.
+const slack = 60;
+const absence = 3000;
+
+// This runs in the page. It notes when the replay was last sounding and last rolling, and how long
+// its sound had been going when the browser stopped it.
+function watch() {
+  const note = peaks.push.bind(peaks);
+  peaks.push = (peak) => {
+    if (peak > 0) window.lastHeard = performance.now();
+    if (document.querySelector("[aria-label=Pause]")) window.lastRolling = performance.now();
+    return note(peak);
+  };
+  document.addEventListener("freeze", () => (window.stoppedAt = performance.now()));
+}
 
 await withPage(async ({ send, run, until, click, sendKey }) => {
+  const hide = () => send("Target.createTarget", { url: "about:blank" });
+  const show = async () => {
+    await send("Page.bringToFront");
+    await until(`document.visibilityState == "visible"`);
+  };
+  const leave = async () => {
+    await send("Page.navigate", { url: "data:text/html,Elsewhere" });
+    await sleep(absence);
+    await run("history.back()");
+    await until("!!window.peaks");
+  };
+  const freeze = async () => {
+    await send("Page.setWebLifecycleState", { state: "frozen" });
+    await sleep(absence);
+    await send("Page.setWebLifecycleState", { state: "active" });
+  };
+  const stay = () => sleep(absence);
+
+  const checkPausedAt = async (tick, name) => {
+    await run("peaks.splice(0)");
+    await until("peaks.length > 10");
+
+    // The meter's first few blocks may be from before.
+    assert.equal(await run("Math.max(...peaks.slice(3))"), 0, `${name}, it should be silent`);
+    assert(await run(`!!${button("Play")}`), `${name}, it should be paused`);
+    assert(Math.abs((await run(position)) - tick) < slack, `${name}, it should be where its sound stopped`);
+  };
+
+  // If the sound and the picture are in step, they come to the end of the tape together.
+  const checkInStep = async (name) => {
+    await until(`${position} == ${slider}.max && !!${button("Play")}`);
+    await run("peaks.splice(0)");
+    await until("peaks.length > 10 && peaks.slice(-10).every(peak => peak == 0)");
+    const lag = await run("(lastHeard - lastRolling) * 0.06");
+    console.log(`${name}, the sound ended ${Math.round(lag)} ticks after the picture.`);
+    assert(Math.abs(lag) < slack, `${name}, it should keep step`);
+  };
+
+  await run(`(${watch})()`);
   await click("Take the call");
   await sendKey("rawKeyDown", "ArrowUp", 38);
   await until(`document.body.textContent.includes("The host hung up")`);
   await sendKey("keyUp", "ArrowUp", 38);
 
-  await click("Hear the broadcast");
-  await until(`${position} >= 90`);
-  await run(`addEventListener("pagehide", () => { window.leftAt = ${position}; peaks.splice(0) })`);
-  await send("Page.navigate", { url: "data:text/html,Elsewhere" });
-  await sleep(3000);
-  await run("history.back()");
-  await until("window.peaks?.length > 15");
+  for (const [name, isHidden, goAway] of [
+    ["After Back", false, leave],
+    ["After being hidden", true, stay],
+    ["After being hidden and then frozen", true, freeze],
+    ["After being hidden and then left", true, leave],
+  ]) {
+    await click("Hear the broadcast");
+    await until(`${position} >= 90`);
+    const [seenAt, seenTick] = await run(`[performance.now(), ${position}]`);
+    if (isHidden) {
+      await hide();
+      await until(`document.visibilityState == "hidden"`);
+      await sleep(absence);
+    }
 
-  // The meter's first few blocks may be from before.
-  assert.equal(await run("Math.max(...peaks.slice(3))"), 0, "the replay should be silent");
-  assert(await run(`!!${button("Play")}`), "the replay should be paused");
-  assert((await run(`Math.abs(${position} - leftAt)`)) < 60, "the replay should be where it was left");
+    await goAway();
+    await show();
+    if (goAway != stay) {
+      await checkPausedAt(seenTick + ((await run("stoppedAt")) - seenAt) * 0.06, name);
+      await click("Play");
+    }
+
+    await checkInStep(name);
+    await click("Done");
+  }
+
+  // With no answer from a worker, the tape is still being rewound when the page is left.
+  await run(`{
+    const post = Worker.prototype.postMessage;
+    Worker.prototype.postMessage = function (...message) {
+      addEventListener("pageshow", () => post.apply(this, message), { once: true });
+    };
+    addEventListener("pagehide", () => (Worker.prototype.postMessage = post));
+  }`);
+  await click("Hear the broadcast");
+  await until(`document.body.textContent.includes("Rewinding")`);
+  await leave();
+  await until(`!!document.querySelector(".waveform")`);
+  await checkPausedAt(0, "After Back while it was rewinding");
 });
