@@ -23,6 +23,8 @@ needs https, or the loopback address.
   places on any keyboard, and only ever steer, so on Colemak, start over by the button.
 - During a call the arrows are for steering. To set the volume by keyboard then, use Page Up, Page
   Down, Home or End on its slider.
+- A replay plays on behind another tab. If you leave for another page, Back finds it paused where
+  it was left. It's also paused if the browser freezes its tab.
 - Socks have no brakes, but rugs grip. Doors swing either way when they're bumped.
 - The dots on the floor are the sound, and among red ones the echo keeps growing. Furniture, corners
   and shut doors give shelter. The engineer slowly turns her up, so the red spreads.
@@ -182,6 +184,8 @@ thrown away, and another is drawn.
   loudspeaker: the limit during a howl at full volume and in its replay, the side that the howl is
   on, and silence at no volume. `test/longest_show.mjs` plays five calls and a ring back, of nearly
   90 seconds each, and checks that the page keeps responding while they're replayed and saved.
+- `test/leaving_a_replay.mjs` hides, freezes and leaves the built page during a replay. Afterwards
+  that has to be paused and silent, or else within a second of its sound.
 - If the browser refuses to resume the sound, as a busy phone may, the page says so, and tries again
   whenever a call or a replay starts or goes on. `test/interrupted_sound.mjs` simulates that.
 

@@ -8,12 +8,12 @@ import { button, withPage } from "./support/page.mjs";
 const slider = `document.querySelector("[aria-label=Position]")`;
 const position = `+${slider}?.value`;
 
-// In ticks. A second leaves room for a busy machine, and each absence is three times as long.
-const slack = 60;
-const absence = 3000;
+// A second leaves room for a busy machine, and each absence is twice as long.
+const slackTicks = 60;
+const absenceMs = 2000;
 
-// This runs in the page. It notes when the replay was last sounding and last rolling, and how long
-// its sound had been going when the browser stopped it.
+// This runs in the page. It notes when the replay was last sounding and last rolling, and when the
+// browser stopped it.
 function watch() {
   const note = peaks.push.bind(peaks);
   peaks.push = (peak) => {
@@ -32,16 +32,15 @@ await withPage(async ({ send, run, until, click, sendKey }) => {
   };
   const leave = async () => {
     await send("Page.navigate", { url: "data:text/html,Elsewhere" });
-    await sleep(absence);
+    await sleep(absenceMs);
     await run("history.back()");
     await until("!!window.peaks");
   };
   const freeze = async () => {
     await send("Page.setWebLifecycleState", { state: "frozen" });
-    await sleep(absence);
+    await sleep(absenceMs);
     await send("Page.setWebLifecycleState", { state: "active" });
   };
-  const stay = () => sleep(absence);
 
   const checkPausedAt = async (tick, name) => {
     await run("peaks.splice(0)");
@@ -50,7 +49,7 @@ await withPage(async ({ send, run, until, click, sendKey }) => {
     // The meter's first few blocks may be from before.
     assert.equal(await run("Math.max(...peaks.slice(3))"), 0, `${name}, it should be silent`);
     assert(await run(`!!${button("Play")}`), `${name}, it should be paused`);
-    assert(Math.abs((await run(position)) - tick) < slack, `${name}, it should be where its sound stopped`);
+    assert(Math.abs((await run(position)) - tick) < slackTicks, `${name}, it should be where its sound stopped`);
   };
 
   // If the sound and the picture are in step, they come to the end of the tape together.
@@ -60,7 +59,7 @@ await withPage(async ({ send, run, until, click, sendKey }) => {
     await until("peaks.length > 10 && peaks.slice(-10).every(peak => peak == 0)");
     const lag = await run("(lastHeard - lastRolling) * 0.06");
     console.log(`${name}, the sound ended ${Math.round(lag)} ticks after the picture.`);
-    assert(Math.abs(lag) < slack, `${name}, it should keep step`);
+    assert(Math.abs(lag) < slackTicks, `${name}, it should keep step`);
   };
 
   await run(`(${watch})()`);
@@ -69,30 +68,40 @@ await withPage(async ({ send, run, until, click, sendKey }) => {
   await until(`document.body.textContent.includes("The host hung up")`);
   await sendKey("keyUp", "ArrowUp", 38);
 
+  await click("Hear the broadcast");
+  await until(`${position} > 0`);
+  await click("Pause");
+  const lastTick = await run(`+${slider}.max`);
   for (const [name, isHidden, goAway] of [
     ["After Back", false, leave],
-    ["After being hidden", true, stay],
+    ["After being hidden", true, null],
     ["After being hidden and then frozen", true, freeze],
     ["After being hidden and then left", true, leave],
   ]) {
-    await click("Hear the broadcast");
-    await until(`${position} >= 90`);
+    // The last four seconds are enough.
+    await run(`${slider}.value = ${lastTick - 240}`);
+    for (const event of ["input", "change"]) {
+      await run(`${slider}.dispatchEvent(new Event("${event}", { bubbles: true }))`);
+    }
+
+    await click("Play");
+    await until(`${position} > ${lastTick - 240}`);
     const [seenAt, seenTick] = await run(`[performance.now(), ${position}]`);
     if (isHidden) {
       await hide();
       await until(`document.visibilityState == "hidden"`);
-      await sleep(absence);
+      await sleep(absenceMs);
     }
 
-    await goAway();
+    await goAway?.();
     await show();
-    if (goAway != stay) {
-      await checkPausedAt(seenTick + ((await run("stoppedAt")) - seenAt) * 0.06, name);
+    if (goAway) {
+      const ticksPlayed = ((await run("stoppedAt")) - seenAt) * 0.06;
+      await checkPausedAt(Math.min(seenTick + ticksPlayed, lastTick), name);
       await click("Play");
     }
 
     await checkInStep(name);
-    await click("Done");
   }
 
   // With no answer from a worker, the tape is still being rewound when the page is left.
@@ -103,6 +112,7 @@ await withPage(async ({ send, run, until, click, sendKey }) => {
     };
     addEventListener("pagehide", () => (Worker.prototype.postMessage = post));
   }`);
+  await click("Done");
   await click("Hear the broadcast");
   await until(`document.body.textContent.includes("Rewinding")`);
   await leave();

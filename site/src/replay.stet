@@ -21,11 +21,15 @@ pub var levels = List<F64>()
 // The tape starts afresh from each jump.
 var jumps = 0
 
+// The tick from which the sound is playing, and when it began to, in the frames' milliseconds.
+var playing_from: (Int, F64)? = none
+
 live is_open = game.phase == :replaying
 pub live last_tick = game.tape.size - 1
 
 pub fn open() {
   @recording = none
+  @playing_from = none
   @is_rolling = true
   speaker.wake()
   game.begin_replay()
@@ -43,6 +47,7 @@ fn play() {
 
 pub fn pause() {
   @is_rolling = false
+  @playing_from = none
   speaker.send(:stop)
 }
 
@@ -100,11 +105,29 @@ task roll {
 
   first_tick = game.show.tick
   started = await Window.next_frame()
+  @playing_from = (first_tick, started)
   speaker.send(:play_tape(first_tick))
-  while game.show.tick < @last_tick {
-    seconds = ((await Window.next_frame()) - started) / 1000.0
-    game.show_tick(first_tick + (seconds * F64(ticks_a_second)).round().to_int_clamped())
-  }
+  while game.show.tick < @last_tick { catch_up(await Window.next_frame()) }
+  pause()
+}
 
-  @is_rolling = false
+fn catch_up(now: F64) {
+  (first_tick, started) = @playing_from else return
+  seconds = (now - started) / 1000.0
+  game.show_tick(first_tick + (seconds * F64(ticks_a_second)).round().to_int_clamped())
+}
+
+// The browser stops the sound of a page that's left or frozen, but not its clock.
+task pause_with_the_page {
+  run while @is_open
+
+  window.on_pagehide(event => pause_at(event.time_stamp))
+  document.on("freeze", event => pause_at(event.time_stamp))
+  await until not @is_open
+}
+
+// If the page was hidden until now, its picture is behind.
+fn pause_at(now: F64) {
+  catch_up(now)
+  pause()
 }
