@@ -1,6 +1,6 @@
-import test_tabs { css, role, wait }
+import test_tabs { BrowserTab, css, role, wait }
 import ./game { Phase }
-import ./playing { her_position, on_air, page_in }
+import ./playing { booked, her_position, lose_call, on_air, page_in }
 import ./rules/geometry { point }
 
 with test_tabs
@@ -72,6 +72,62 @@ test "on the air, the arrows steer and do nothing else, whatever was clicked las
       expect her_position(tab).distance_to(point(400.0, 740.0)) > 5.0
     }
   }
+}
+
+// Each thing that can have the focus during a call.
+fn controls_on(tab: BrowserTab) -> List<Text> {
+  expect tab.count(css("button, input, a, [tabindex='0']:not([role=tabpanel])")) == 9
+  tab.texts(role(:tab)) + ["Volume", "How to play", "Hold", css(".scene")]
+}
+
+fn on_line_or_in_show() -> BrowserTab {
+  tab = if each(true, false) { page_in(:waiting) } else { booked(7) }
+  tab.click("Take the call")
+  tab
+}
+
+test "on the air, no key changes the line, wherever the focus is" {
+  set_time_limit(300s)
+  tab = on_line_or_in_show()
+  line = tab.texts(css("[aria-selected=true]"))
+  for control in controls_on(tab) {
+    for key in [
+      "left", "right", "up", "down", "home", "end", "pageup", "pagedown", "enter", "space",
+      "escape", "m", "shift+left", "ctrl+right", "ctrl+end",
+    ] {
+      if control is "How to play" | "Hold" and key is "enter" | "space" { continue }
+      tab.press_in(control, key)
+      expect tab.texts(css("[aria-selected=true], .lamp")) == line + ["On air"]
+    }
+  }
+}
+
+test "on the air, each arrow steers her until it's let go, wherever the focus is" {
+  set_time_limit(300s)
+  tab = on_air()
+  for control in controls_on(tab) {
+    for (key, x, y) in [
+      ("left", -1.0, 0.0), ("right", 1.0, 0.0), ("up", 0.0, -1.0), ("down", 0.0, 1.0),
+    ] {
+      tab.press("r")
+      tab.focus(control)
+      tab.key_down(key)
+      wait(300ms)
+      tab.key_up(key)
+      moved = her_position(tab) - point(400.0, 740.0)
+      expect moved.with_length(1.0).distance_to(point(x, y)) < 1e-6
+    }
+  }
+}
+
+test "an arrow that's held on the switchboard doesn't change the line as the call stops" {
+  set_time_limit(120s)
+  tab = on_air()
+  tab.focus("Doris Line 1")
+  tab.key_down("right")
+  if each(true, false) { tab.press("p") } else { lose_call(tab) }
+  tab.key_repeat("right")
+  expect tab.texts(css("[aria-selected=true]")) == ["Doris Line 1"]
 }
 
 test "off the air, the arrows work the control that has the focus" {
