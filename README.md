@@ -21,7 +21,8 @@ needs https, or the loopback address.
 - Steer with the arrow keys or W A S D, hold the mouse where she should go, or drag a finger.
   P puts her on hold or pauses a replay, R starts over, and ? shows the help. W A S D go by their
   places on any keyboard, and only ever steer, so on Colemak, start over by the button.
-- During a call the arrows are for steering. To set the volume by keyboard then, use Page Up, Page
+- While she's on the air, the arrows steer wherever the focus is, and no key changes the line. To
+  change it, click, or put her on hold first. To set the volume by keyboard then, use Page Up, Page
   Down, Home or End on its slider.
 - A replay plays on behind another tab. If you leave for another page, Back finds it paused where
   it was left. It's also paused if the browser freezes its tab.

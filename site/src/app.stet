@@ -19,7 +19,7 @@ view Page() {
   <div
     class="studio dark"
     on.keydown={commands.press_key(event)}
-    on.keyup={controls.release_key(event)}
+    on.keyup={controls.release_key(event.code)}
   >
     <Masthead/>
     if commands.is_help_open { <Help/> }

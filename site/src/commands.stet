@@ -22,7 +22,7 @@ pub var is_help_open = false
 // A key that steers is never a shortcut too. On some keyboards, the one in S's place types R.
 pub fn press_key(event: KeyEvent) {
   if controls.is_for_steering(event) {
-    controls.hold_key(event)
+    controls.hold_key(event.code)
     if game.phase == :on_air { event.prevent_default() }
     return
   }

@@ -93,9 +93,12 @@ test "on the air, no key changes the line, wherever the focus is" {
   for control in controls_on(tab) {
     for key in [
       "left", "right", "up", "down", "home", "end", "pageup", "pagedown", "enter", "space",
-      "escape", "m", "shift+left", "ctrl+right", "ctrl+end",
+      "escape", "m", "shift+left", "ctrl+right", "ctrl+end", "ctrl+enter", "ctrl+space",
     ] {
-      if control is "How to play" | "Hold" and key is "enter" | "space" { continue }
+      if control is "How to play" | "Hold" and (key.ends_with("enter") or key.ends_with("space")) {
+        continue
+      }
+
       tab.press_in(control, key)
       expect tab.texts(css("[aria-selected=true], .lamp")) == line + ["On air"]
     }

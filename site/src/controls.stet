@@ -53,8 +53,8 @@ pub fn keep_from_scrolling(event: KeyEvent) {
   if is_for_steering(event) { event.prevent_default() }
 }
 
-pub fn hold_key(event: KeyEvent) { @held_keys.add(event.code) }
-pub fn release_key(event: KeyEvent) { @held_keys.swap_remove(event.code) }
+pub fn hold_key(code: Str) { @held_keys.add(code) }
+pub fn release_key(code: Str) { @held_keys.swap_remove(code) }
 
 pub fn press_pointer(event: PointerEvent) {
   if event.button != 0 or @press is not none { return }
