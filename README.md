@@ -190,6 +190,9 @@ thrown away, and another is drawn.
 - If the browser refuses to resume the sound, as a busy phone may, the page says so, and tries again
   whenever a call or a replay starts or goes on. `test/interrupted_sound.mjs` simulates that.
 
+With forced colors, dark or light, the host's patience and the radios' bars show their whole length
+and how full they are. `test/high_contrast.mjs` tests that on the pixels of the built page.
+
 Everything else is only tested: the sliding, the doors, the controls, the dials, the voices, the
 bumps and chimes, and that a robot can earn three stars in every house. The sound has been measured,
 but nobody has judged it by ear.

@@ -37,6 +37,12 @@ text { text-anchor: middle; }
 .patience .bar { margin-top: 0.4rem; }
 .patience .bar > div { background: var(--go); }
 
+/* A high contrast theme replaces every background but those in its own colors. */
+@media (forced-colors: active) {
+  .bar { border: 1px solid CanvasText; }
+  .bar > div, .patience .bar > div { background: CanvasText; }
+}
+
 ul { display: grid; gap: 0.35rem 1.25rem; margin: 0.5rem 0 0; padding: 0; }
 li { display: grid; grid-template-columns: 1fr 1fr; align-items: center; margin: 0; white-space: nowrap; }
 aside:has(.score) ul { row-gap: 0; }
