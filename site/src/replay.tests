@@ -55,6 +55,24 @@ test "the tape stops at its end, and then plays again from the top" {
   expect tab.value("Position").to_int() is some(50..=60)
 }
 
+test "the arrows wind a paused replay by a second, as far as its ends" {
+  set_time_limit(120s)
+  tab = replay_of_a_howl()
+  tab.click("Pause")
+  end = tab.attribute("Position", "max")?.to_int() else panic("a slider has an end")
+  for (start, keys, expected) in [
+    (300, "left left", 180),
+    (180, "right", 240),
+    (24, "left", 0),
+    (end - 30, "right", end),
+  ] {
+    tab.type("Position", "{start}")
+    for key in keys.words() { tab.press_in("Position", key) }
+    wait(300ms)
+    expect tab.value("Position") == "{expected}" and tab.is_visible("Play")
+  }
+}
+
 test "changing lines during a replay leaves the new call alone" {
   set_time_limit(120s)
   tab = replay_of_a_howl()
