@@ -1,4 +1,5 @@
 import clock { FakeClock }
+import random
 import test_tabs { BrowserTab, becomes_true, css, open_tab, wait }
 import ./game { Phase }
 import ./listening {
@@ -72,13 +73,16 @@ test "a howl doesn't follow her onto the next line" {
   expect falls_silent()
 }
 
+fn position(tab: BrowserTab) -> Int {
+  tab.value("Position").to_int() else panic("a slider holds a number")
+}
+
 // Listens for half a second. That has to be a part of the live call, sample for sample, which ends
 // within a frame of the tick that's shown.
 fn expect_in_step(tab: BrowserTab, live_call: [F64]) {
   wait(300ms)
   heard = tick_of(listen(500ms), live_call)
-  shown = tab.value("Position").to_int() else panic("a slider holds a number")
-  expect heard is some(start) and (start + 30 - shown).abs() <= 5
+  expect heard is some(start) and (start + 30 - position(tab)).abs() <= 5
 }
 
 test "the replay sounds as the call did at the moment that's shown, after a jump or a pause too" {
@@ -106,6 +110,67 @@ test "the replay sounds as the call did at the moment that's shown, after a jump
   expect falls_silent()
   tab.click("Play")
   expect_in_step(tab, live_call)
+}
+
+test "a playing replay is wound back by the left arrow, and plays on from there" {
+  set_time_limit(120s)
+  tab = replay_of_a_howl()
+  live_call = heard_so_far()
+  tab.type("Position", "360")
+  for _ in 0..3 { tab.press_in("Position", "left") }
+  expect position(tab) == 180
+  expect_in_step(tab, live_call)
+
+  // A held key repeats about 30 times a second.
+  tab.key_down("left")
+  for _ in 0..60 {
+    wait(33ms)
+    tab.key_repeat("left")
+  }
+
+  tab.key_up("left")
+  expect position(tab) == 0
+  expect_in_step(tab, live_call)
+}
+
+// Opening a page is slow, so this draws one long run of moves.
+test "whatever arrows are pressed, each winds by a second, and the sound follows the picture" {
+  set_time_limit(300s)
+  tab = on_air()
+  lose_call(tab)
+  wait(5s)
+  open_replay(tab)
+  live_call = heard_so_far()
+  end = tab.attribute("Position", "max")?.to_int() else panic("a slider has an end")
+  arrows = [("left", -60), ("down", -60), ("right", 60), ("up", 60)]
+  var rng = random.new(1)
+  for _ in 0..30 {
+    if rng.below(3) == 0 { tab.press("p") }
+    is_playing = tab.is_visible("Pause")
+    tab.type("Position", "{rng.below(end)}")
+    tab.focus("Position")
+    (key, ticks) = arrows[rng.below(arrows.size)]
+    is_shifted = rng.below(4) == 0
+    if is_shifted { tab.key_down("shift") }
+    var expected = position(tab)
+    for press in 0..=rng.below(4) {
+      if press == 0 { tab.key_down(key) } else { tab.key_repeat(key) }
+      expected = (expected + ticks).clamp(0, end)
+      expect position(tab) == expected
+    }
+
+    tab.key_up(key)
+    if is_shifted { tab.key_up("shift") }
+    if not is_playing {
+      expect falls_silent() and position(tab) == expected and tab.is_visible("Play")
+    } else if expected < end - 60 {
+      expect_in_step(tab, live_call)
+      expect position(tab) - expected is 38..=48
+    } else {
+      wait(1200ms)
+      expect falls_silent() and position(tab) == end and tab.is_visible("Play")
+    }
+  }
 }
 
 test "P pauses the replay and resumes it, wherever the focus is" {
