@@ -24,6 +24,8 @@ needs https, or the loopback address.
 - While she's on the air, the arrows steer wherever the focus is, and no key changes the line. To
   change it, click, or put her on hold first. To set the volume by keyboard then, use Page Up, Page
   Down, Home or End on its slider.
+- On a replay's position slider, left or down goes back a second, and right or up goes on one. A
+  replay that's playing plays on from there, and a paused one stays paused.
 - A replay plays on behind another tab. If you leave for another page, Back finds it paused where
   it was left. It's also paused if the browser freezes its tab.
 - Socks have no brakes, but rugs grip. Doors swing either way when they're bumped.

@@ -96,6 +96,10 @@ pub fn open_replay(tab: BrowserTab) {
   expect becomes_true(1s, () => tab.count(css(".waveform")) == 1)
 }
 
+pub fn last_tick(tab: BrowserTab) -> Int {
+  tab.attribute("Position", "max")?.to_int() else panic("a slider has an end")
+}
+
 pub fn lose_call(tab: BrowserTab) {
   loiter_by_radio(tab)
   expect becomes_true(20s, () => tab.is_visible("The host hung up"))

@@ -1,6 +1,7 @@
 import test_tabs { becomes_true, css, wait }
 import ./playing {
-  her_position, lead_through, numbers_in, on_air, open_replay, replay_of_a_howl, winning_route,
+  her_position, last_tick, lead_through, numbers_in, on_air, open_replay, replay_of_a_howl,
+  winning_route,
 }
 import ./rules/geometry { point }
 
@@ -28,7 +29,7 @@ test "the replay shows the call from the start, and can be paused, wound on and 
   // The last words are on the tape, though the replay began before they'd been said.
   tab.press_in("Position", "end")
   expect tab.count(css(".radio.playing")) == 0
-  tab.press("left")
+  tab.type("Position", "{last_tick(tab) - 1}")
   expect tab.texts(css(".caption p")) == ["I think they've heard you, Doris."]
   tab.type("Position", "0")
   expect her_position(tab) == point(400.0, 740.0)
@@ -59,7 +60,7 @@ test "the arrows wind a paused replay by a second, as far as its ends" {
   set_time_limit(120s)
   tab = replay_of_a_howl()
   tab.click("Pause")
-  end = tab.attribute("Position", "max")?.to_int() else panic("a slider has an end")
+  end = last_tick(tab)
   for (start, keys, expected) in [
     (300, "left left", 180),
     (180, "right", 240),

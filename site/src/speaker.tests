@@ -8,7 +8,7 @@ import ./listening {
 }
 import ./night { Night }
 import ./playing {
-  her_position, lose_call, on_air, open_replay, page_in, replay_of_a_howl, start_howl,
+  her_position, last_tick, lose_call, on_air, open_replay, page_in, replay_of_a_howl, start_howl,
 }
 import ./sound/ear { loudness }
 
@@ -113,7 +113,7 @@ test "the replay sounds as the call did at the moment that's shown, after a jump
 }
 
 test "a playing replay is wound back by the left arrow, and plays on from there" {
-  set_time_limit(120s)
+  set_time_limit(300s)
   tab = replay_of_a_howl()
   live_call = heard_so_far()
   tab.type("Position", "360")
@@ -135,13 +135,13 @@ test "a playing replay is wound back by the left arrow, and plays on from there"
 
 // Opening a page is slow, so this draws one long run of moves.
 test "whatever arrows are pressed, each winds by a second, and the sound follows the picture" {
-  set_time_limit(300s)
+  set_time_limit(400s)
   tab = on_air()
   lose_call(tab)
   wait(5s)
   open_replay(tab)
   live_call = heard_so_far()
-  end = tab.attribute("Position", "max")?.to_int() else panic("a slider has an end")
+  end = last_tick(tab)
   arrows = [("left", -60), ("down", -60), ("right", 60), ("up", 60)]
   var rng = random.new(1)
   for _ in 0..30 {

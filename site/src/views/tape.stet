@@ -2,7 +2,7 @@
 import icons { Icon }
 import ../game
 import ../replay { bars }
-import ../rules/ticks { clock }
+import ../rules/ticks { clock, ticks_a_second }
 import ../sound/synth { loudest }
 
 pub view TapePlayer() {
@@ -33,6 +33,7 @@ pub view TapePlayer() {
         max={replay.last_tick}
         value={game.show.tick}
         on.input={replay.jump_to(value)}
+        on.keydown={wind(event)}
       />
     </div>
     <button
@@ -44,6 +45,20 @@ pub view TapePlayer() {
     </button>
     <button on.click={game.end_replay()}>"Done"</button>
   </section>
+}
+
+table seconds_for(key: Str) -> Int? {
+  "ArrowLeft" or "ArrowDown" => -1
+  "ArrowRight" or "ArrowUp"  => 1
+  else                       => none
+}
+
+// The slider's own step is one tick, which suits dragging but not the arrows.
+fn wind(event: KeyEvent) {
+  if event.ctrl or event.alt or event.meta { return }
+  seconds = seconds_for(event.key) else return
+  event.prevent_default()
+  replay.jump_to(game.show.tick + seconds * ticks_a_second)
 }
 
 // A green line marks where each radio went off.
