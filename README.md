@@ -14,7 +14,11 @@ listeners heard it, and save that as a WAV file.
     stet release                      # writes the site to site/dist
 
 It's written in Stet, whose pages are experimental. It has only been tried in Chromium. The sound
-needs https, or the loopback address.
+needs https, or the loopback address. It has two other limits:
+
+- P and R need a keyboard that types those letters. Their buttons work with any.
+- The longest show takes nearly a gigabyte of memory to replay and save, which hasn't been tried on
+  a phone.
 
 ## How to play
 
@@ -125,6 +129,8 @@ through the middles of doorways, to the phone.
   and tries. Going on to the next house doesn't change it. See `show.stet`.
 - Proved: the score's time is the time on the air when its last radio first went off. That counts
   every try, up to its ending.
+- Proved: a score is a win just when the fifth house has been cleared, and never while a radio is
+  playing. That a win has 30 radios is checked each time that a score is worked out.
 - Only tested: that a show without a ring back scores the sum of its calls' radios and times.
 - Proved: which stars a call earns. Recording it keeps that caller's most stars and shortest time,
   and changes nobody else's. See `caller.stet` and `logbook.stet`.
@@ -157,6 +163,9 @@ thrown away, and another is drawn.
 - Only tested: that a radio is in sight just when the torch lights it or its switch.
 - Proved: recording a score puts its show first, with the better of its two scores. The others keep
   their scores and their order, and only a 31st drops the last. See `scorebook.stet`.
+- Proved: among the 30 numbers kept, only a quicker win replaces a win, and recording a win always
+  leaves a win as the best.
+- Only tested: saving the scores and reading them back, and which of the older ones count as wins.
 - Only tested: how much louder the engineer's decibels make her, when a score is recorded, which
   numbers are accepted, and all that's shown or hidden in the dark.
 
@@ -179,7 +188,7 @@ thrown away, and another is drawn.
 - The slider sets the volume, down to silence. The sound stops for a hold, the help, a change of
   line, and a replay that's paused or closed. A new call or try has nothing of the last one in it. A
   replay is the sound of each live try, without holds or waits, and keeps step with its picture after
-  a jump or a pause.
+  a jump, an arrow or a pause.
 - `speaker.tests` checks those by listening. The page's orders go through the port `Cable`, where a
   test puts a real deck that plays by the page's clock. There the replay matches sample for sample.
   A real device is told what to play as the frames come, so its timing can differ a little.

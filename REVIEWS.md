@@ -1,5 +1,8 @@
 # Reviews
 
+The ticket "Five faults, worst first" settled the bug and all the questions of these two reviews.
+README.md has the rules as they are now.
+
 ## 8 January 2027, a second look after "Ring her back"
 
 **One small bug,** seen on the built page in Chromium. It loses nothing that's saved.
