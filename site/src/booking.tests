@@ -1,7 +1,8 @@
 import clock { FakeClock }
-import test_tabs { BrowserTab, css, open_blank_tab, role, wait }
+import test_tabs { BrowserTab, becomes_true, css, open_blank_tab, role, wait }
+import ./night { Night }
 import ./overnight/bill { callers_for }
-import ./playing { booked, her_position, overnight_tab }
+import ./playing { booked, her_position, open_replay, overnight_tab }
 
 // It's two in the morning on 8 January 2027, in UTC.
 with test_tabs, Clock = FakeClock { ms: 1_799_373_600_000 }
@@ -66,4 +67,23 @@ test "show 7 has the same house after a reload, and show 8 has another" {
   expect walls_on(tab) != walls
   tab.type("Show number", "7")
   expect walls_on(tab) == walls
+}
+
+test "a number that's spoiled keeps its house, and spaces and zeros round one are ignored" {
+  set_time_limit(240s)
+  tab = booked(7)
+  walls = walls_on(tab)
+  tab.type("Show number", "7x")
+  expect walls_on(tab) == walls
+  tab.click("Take the call")
+  expect tab.texts(role(:alert)) == ["A show's number is a whole number from 1 to 99999999."]
+  expect tab.texts(css(".lamp")) == ["Stand by"]
+  tab.type("Show number", " 007 ")
+  expect tab.count(role(:alert)) == 0 and walls_on(tab) == walls
+  var night = Night.on(tab, callers_for(7).map(caller => caller.house))
+  night.lose_call()
+  open_replay(tab)
+  tab.click("Save")
+  expect becomes_true(1s, () => tab.downloads().size == 1)
+  expect tab.downloads()[0].name == "Overnight show 7.wav"
 }

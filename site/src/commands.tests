@@ -20,6 +20,35 @@ test "P holds the call and lets it go on, and R starts it over" {
   expect her_position(tab) == point(400.0, 740.0)
 }
 
+test "on the first screen, R and P do nothing" {
+  tab = page_in(:waiting)
+  for key in ["r", "p"] {
+    tab.press(key)
+    expect tab.texts(css(".lamp")) == ["Stand by"]
+    expect tab.is_visible("Doris is on the line, and so are her 3 radios.")
+  }
+}
+
+test "an arrow doesn't steer with Ctrl, Alt or Meta" {
+  tab = on_air()
+  for modifier in ["ctrl", "alt", "meta"] {
+    tab.key_down(modifier)
+    tab.key_down("right")
+    wait(300ms)
+    tab.key_up("right")
+    tab.key_up(modifier)
+    expect tab.texts(css(".lamp")) == ["On air"] and her_position(tab) == point(400.0, 740.0)
+  }
+}
+
+test "on the air, Page Down and End set the volume" {
+  tab = on_air()
+  for (key, volume) in [("pagedown", "70"), ("end", "100")] {
+    tab.press_in("Volume", key)
+    expect tab.value("Volume") == volume and tab.texts(css(".lamp")) == ["On air"]
+  }
+}
+
 test "asking for help puts her on hold" {
   tab = on_air()
   tab.press("?")

@@ -1,17 +1,20 @@
-import test_tabs { BrowserTab, css, wait }
+import test_tabs { BrowserTab, css, role, wait }
 import ./night { Night }
-import ./playing { booked, her_position, overnight_tab, page_in, past_shows, save_best }
+import ./playing {
+  booked, choices, dials, her_position, overnight_tab, page_in, past_shows, save_best,
+}
 import ./rules/score { Score }
 import ./rules/ticks { clock }
+import ./views/figure { outfit_on, outfits_of }
 
 with test_tabs
 
-fn dials(tab: BrowserTab) -> List<Text> { tab.texts(css(".lamp, .time dd, .turn dd, .score dd")) }
 fn patience(tab: BrowserTab) -> Text? { tab.attribute(css(".patience .bar"), "aria-valuenow") }
-fn choices(tab: BrowserTab) -> List<Text> { tab.texts(css(".notice button")) }
 
 test "a show is five calls, to a host who remembers, and ends when the last is cleared" {
   set_time_limit(20m)
+  names = ["Marge", "Odile", "Doris", "Hattie", "Winnie"]
+  outfits = outfits_of(names)
   var night = Night(9), ticks = 0, least_patience = 240
   tab = night.tab
 
@@ -26,6 +29,7 @@ test "a show is five calls, to a host who remembers, and ends when the last is c
       night.take_next_call()
     }
 
+    expect tab.is_visible(role(:img, "{names[turn]}'s house")) and outfit_on(tab) == outfits[turn]
     expect patience(tab) == "{(F64(left) / 2.4).round()}"
     night.clear_house()
     ticks += night.show.call.ticks_taken()

@@ -13,12 +13,14 @@ import ./rules/show_number { ShowNumber }
 pub data Night { tab: BrowserTab, houses: List<House>, show: Show, push: Vector = Vector {} }
 
 pub fn Night.new(number: ShowNumber) -> Night {
-  tab = booked(number)
+  Night.on(booked(number), callers_for(number).map(caller => caller.house))
+}
 
+// Takes the call that's standing by, which may be a line's.
+pub fn Night.on(tab: BrowserTab, take houses: List<House>) -> Night {
   // A frame is then six ticks, which the clock on the dials shows exactly.
   tab.set_frame_rate(10)
   tab.click("Take the call")
-  houses = callers_for(number).map(caller => caller.house)
   Night { tab, show: Show(houses[0]), houses }
 }
 

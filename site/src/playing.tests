@@ -44,6 +44,12 @@ pub fn past_shows(tab: BrowserTab) -> List<Text> {
   tab.texts(css("tbody td"))
 }
 
+pub fn dials(tab: BrowserTab) -> List<Text> {
+  tab.texts(css(".lamp, .time dd, .turn dd, .score dd"))
+}
+
+pub fn choices(tab: BrowserTab) -> List<Text> { tab.texts(css(".notice button")) }
+
 pub fn numbers_in(text: Str) -> List<F64> {
   text
     .replace("(", " ")

@@ -42,6 +42,18 @@ test "floor plans vary from show to show, and have from three to six rooms" {
   for rooms in 3..=6 { expect plans.count(plan => plan.0.size == rooms) >= 5 }
 }
 
+test "in shows 1 to 200, the late houses are large, and she starts shut in with no radio" {
+  set_time_limit(240s)
+  houses = callers_for(each(1..201)).map(caller => caller.house)
+  expect houses[3].rooms.size >= 5 and houses[4].rooms.size == 6
+  for house in houses {
+    her_room = house.rooms[house.room_at(house.start) else panic("she starts indoors")].area
+    expect not house.radios.any(set => her_room.has(set.position))
+    ways_out = house.doorways.filter(way => her_room.has(way.middle()))
+    expect not ways_out.is_empty() and ways_out.all(way => way.door == 0.0)
+  }
+}
+
 // A number that depends on where everything in the house is.
 fn fingerprint(house: House) -> F64 {
   spots = (house.obstacles() + house.rugs).map(area => area.center())
