@@ -103,7 +103,7 @@ await withPage(async ({ run, until, click }) => {
     await timed(`Jumping to try ${index + 1}`, async () => {
       await run(`enter("[aria-label=Position]", ${Math.round((ticks * (index + 0.01)) / tries.length)}); window.heard = peaks.length`);
       await until(`document.querySelector(".score dd").textContent == "${score} of 30"`);
-      await until(`document.querySelector(".turn dd").textContent == "${turn} of 5" && peaks.slice(heard).some(peak => peak > 0)`);
+      await until(`document.querySelector(".call-number dd").textContent == "${turn} of 5" && peaks.slice(heard).some(peak => peak > 0)`);
     });
   }
 

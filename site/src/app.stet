@@ -40,7 +40,7 @@ view Page() {
       is_lit={game.phase == :on_air}
     >
       if game.number is not none {
-        <ShowDials show={game.show} calls={game.bill.size} radios={game.radios_in_show}/>
+        <ShowDials broadcast={game.broadcast} calls={game.bill.size} radios={game.radios_in_show}/>
       }
     </Dials>
   </div>

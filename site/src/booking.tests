@@ -27,7 +27,7 @@ test "the first and the last number start their own shows" {
   number = each(1, 99_999_999)
   tab = booked(number)
   tab.press_in("Show number", "enter")
-  expect tab.texts(css(".lamp, .turn dd, .score dd")) == ["On air", "1 of 5", "0 of 30"]
+  expect tab.texts(css(".lamp, .call-number dd, .score dd")) == ["On air", "1 of 5", "0 of 30"]
   expect her_position(tab) == callers_for(number)[0].house.start
 }
 

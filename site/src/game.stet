@@ -1,4 +1,4 @@
-// The show that's on the page, and the loop that runs it.
+// The broadcast that's on the page, and the loop that runs it.
 import storage
 import ./callers/lineup { callers }
 import ./controls
@@ -6,7 +6,7 @@ import ./overnight/bill { callers_for }
 import ./rules/caller { Caller }
 import ./rules/logbook { Best, Logbook }
 import ./rules/scorebook { Scorebook }
-import ./rules/show { Show }
+import ./rules/broadcast { Broadcast }
 import ./rules/show_number { ShowNumber }
 import ./rules/ticks { tick_seconds }
 import ./sound/cue { cue_for }
@@ -30,22 +30,22 @@ pub var line = 0
 pub var number: ShowNumber? = none
 pub var phase = Phase.waiting
 
-// The show's callers, in order.
+// The broadcast's callers, in order.
 pub var bill: List<Caller> = [callers[0]]
-pub var show = Show(callers[0].house)
+pub var broadcast = Broadcast(callers[0].house)
 
-// The show as it stood at each tick.
-pub var tape = List<Show>()
+// The broadcast as it stood at each tick.
+pub var tape = List<Broadcast>()
 
-pub live turn = @show.turn()
-pub live attempt = @show.attempt()
-pub live caller = @bill[@turn]
-pub live call = @show.call
-pub live has_begun = @show.tick > 0
+pub live call_index = @broadcast.call_index()
+pub live try_index = @broadcast.try_index()
+pub live caller = @bill[@call_index]
+pub live call = @broadcast.call
+pub live has_begun = @broadcast.tick > 0
 pub live is_dark = @number is not none and @phase is :waiting | :on_air | :paused
 pub live radios_in_show = @bill.sum(it => it.house.radios.size)
-pub live has_next_call = @call.ending?.outcome == :cleared and @turn + 1 < @bill.size
-pub live can_ring_back = @number is not none and @show.can_ring_back()
+pub live has_next_call = @call.ending?.outcome == :cleared and @call_index + 1 < @bill.size
+pub live can_ring_back = @number is not none and @broadcast.can_ring_back()
 
 live logbook = storage.slot("logbook", Logbook {})
 pub live bests = @logbook.value.by_caller
@@ -67,18 +67,18 @@ pub fn choose_show(chosen: ShowNumber) {
 
 fn stand_by(take chosen: List<Caller>) {
   @bill = chosen
-  @show = Show(@bill[0].house)
+  @broadcast = Broadcast(@bill[0].house)
   @phase = :waiting
   speaker.send(:stop)
 }
 
 pub fn start_over() {
-  @show = Show(@bill[0].house)
+  @broadcast = Broadcast(@bill[0].house)
   take_call()
 }
 
 pub fn take_call() {
-  if not @has_begun { @tape = [@show] }
+  if not @has_begun { @tape = [@broadcast] }
   @phase = :on_air
   speaker.wake()
   speaker.send(:new_call)
@@ -87,14 +87,14 @@ pub fn take_call() {
 pub fn bring_on_next_caller() {
   if @phase != :ended or not @has_next_call { return }
   skip_last_words()
-  @show.go_on_to(@bill[@turn + 1].house)
+  @broadcast.go_on_to(@bill[@call_index + 1].house)
   @phase = :waiting
 }
 
 pub fn ring_back() {
   if @phase != :ended or not @can_ring_back { return }
   skip_last_words()
-  @show.ring_back(@caller.house)
+  @broadcast.ring_back(@caller.house)
   @phase = :waiting
 }
 
@@ -121,16 +121,16 @@ pub fn begin_replay() {
   if @phase != :ended { return }
   skip_last_words()
   @phase = :replaying
-  show_tick(0)
+  wind_to(0)
 }
 
-pub fn show_tick(tick: Int) {
-  if @phase == :replaying { @show = @tape[tick.clamp(0, @tape.size - 1)] }
+pub fn wind_to(tick: Int) {
+  if @phase == :replaying { @broadcast = @tape[tick.clamp(0, @tape.size - 1)] }
 }
 
 pub fn end_replay() {
   if @phase != :replaying { return }
-  show_tick(@tape.size - 1)
+  wind_to(@tape.size - 1)
   speaker.send(:stop)
   @phase = :ended
 }
@@ -162,8 +162,8 @@ fn play_tick() {
 }
 
 fn advance() {
-  @show.step(@caller.house, controls.steering_for(@call.body))
-  @tape.push(@show)
+  @broadcast.step(@caller.house, controls.steering_for(@call.body))
+  @tape.push(@broadcast)
 }
 
 fn wrap_up() {
@@ -172,7 +172,7 @@ fn wrap_up() {
 }
 
 fn record_score(played: ShowNumber) {
-  score = @show.score()
+  score = @broadcast.score()
   @saved_scores.change(it => it.record(played, score))
 }
 

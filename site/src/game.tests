@@ -20,19 +20,20 @@ test "a show is five calls, to a host who remembers, and ends when the last is c
 
   // A lost show has scored every radio, and sooner than this one will.
   save_best(tab, 9, Score { radios: 30, ticks: 600, is_won: false })
-  for turn, radios in [4, 9, 15, 22, 30] {
-    left = night.show.call.patience
+  for call_index, radios in [4, 9, 15, 22, 30] {
+    left = night.broadcast.call.patience
     least_patience = min(least_patience, left)
-    if turn > 0 {
+    if call_index > 0 {
       expect tab.is_visible("The host has {clock(left)} of patience left.")
       expect not tab.is_visible("Hear the broadcast")
       night.take_next_call()
     }
 
-    expect tab.is_visible(role(:img, "{names[turn]}'s house")) and outfit_on(tab) == outfits[turn]
+    expect tab.is_visible(role(:img, "{names[call_index]}'s house"))
+      and outfit_on(tab) == outfits[call_index]
     expect patience(tab) == "{(F64(left) / 2.4).round()}"
     night.clear_house()
-    ticks += night.show.call.ticks_taken()
+    ticks += night.broadcast.call.ticks_taken()
     expect tab.is_visible("{radios} of 30 radios off in {clock(ticks)}")
   }
 
@@ -59,12 +60,12 @@ test "a show that scores all 30 radios and is then lost leaves a slower win as t
 
   night.play_until(call => call.switches.off_count == 7)
   night.lose_call()
-  last = night.show.call.switches.off_at.find(none) else panic("one radio is left")
+  last = night.broadcast.call.switches.off_at.find(none) else panic("one radio is left")
   night.ring_back()
   tab.click("Take the call")
   night.play_until(call => not call.switches.is_on(last), first: last)
   night.lose_call()
-  ticks = night.show.score().ticks
+  ticks = night.broadcast.score().ticks
   expect ticks < 6822
   expect tab.texts(css(".notice :is(h2, p)")) == [
     "The host hung up",
@@ -94,7 +95,7 @@ test "R starts the whole show over, and the call that it cuts short isn't record
   var night = Night(9)
   tab = night.tab
   night.clear_house()
-  first_call = clock(night.show.call.ticks_taken())
+  first_call = clock(night.broadcast.call.ticks_taken())
   night.take_next_call()
   night.play_until(call => call.switches.off_count == 2)
   expect tab.texts(css(".score dd")) == ["6 of 30"]
@@ -115,7 +116,7 @@ test "a lost call ends the show unless she's rung back, and a change of line aba
   night.lose_call()
   expect tab.texts(css(".notice :is(h2, button)"))
     == ["The host hung up", "Ring her back", "Hear the broadcast", "Try again", "Another show"]
-  expect tab.is_visible("Your best in show 9 is {night.show.score().in_words()}.")
+  expect tab.is_visible("Your best in show 9 is {night.broadcast.score().in_words()}.")
   tab.click("Try again")
   wait(1s)
   tab.click("Doris Line 1")

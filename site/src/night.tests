@@ -6,11 +6,16 @@ import ./playing { booked, her_position, numbers_in }
 import ./rules/call { Call }
 import ./rules/geometry { Vector, point }
 import ./rules/house { House }
-import ./rules/show { Show }
+import ./rules/broadcast { Broadcast }
 import ./rules/show_number { ShowNumber }
 
 // `push` is the way that the keys which are down point.
-pub data Night { tab: BrowserTab, houses: List<House>, show: Show, push: Vector = Vector {} }
+pub data Night {
+  tab: BrowserTab,
+  houses: List<House>,
+  broadcast: Broadcast,
+  push: Vector = Vector {},
+}
 
 pub fn Night.new(number: ShowNumber) -> Night {
   Night.on(booked(number), callers_for(number).map(caller => caller.house))
@@ -21,33 +26,33 @@ pub fn Night.on(tab: BrowserTab, take houses: List<House>) -> Night {
   // A frame is then six ticks, which the clock on the dials shows exactly.
   tab.set_frame_rate(10)
   tab.click("Take the call")
-  Night { tab, show: Show(houses[0]), houses }
+  Night { tab, broadcast: Broadcast(houses[0]), houses }
 }
 
-pub fn Night.house(self) -> read House { @houses[@show.turn()] }
+pub fn Night.house(self) -> read House { @houses[@broadcast.call_index()] }
 
 pub fn Night.take_next_call(edit self) {
   @tab.click("Next caller")
   @tab.click("Take the call")
-  @show.go_on_to(@houses[@show.turn() + 1])
+  @broadcast.go_on_to(@houses[@broadcast.call_index() + 1])
 }
 
 // This leaves her waiting for her call to be taken.
 pub fn Night.ring_back(edit self) {
   @tab.click("Ring her back")
-  @show.ring_back(@houses[@show.turn()])
+  @broadcast.ring_back(@houses[@broadcast.call_index()])
 }
 
 pub fn Night.start_over(edit self) {
   @tab.press("r")
-  @show = Show(@houses[0])
+  @broadcast = Broadcast(@houses[0])
 }
 
 // This stops early if the call ends. She heads for the radio `first`, and then for the nearest.
 pub fn Night.play_until(edit self, is_done: fn(Call) -> Bool, first: Int? = none) {
   var player = Player(:shelters, @house(), goal: first)
-  while @show.call.ending is none and not is_done(@show.call) {
-    @hold_keys(nearest_keys(player.steering(@show.call)))
+  while @broadcast.call.ending is none and not is_done(@broadcast.call) {
+    @hold_keys(nearest_keys(player.steering(@broadcast.call)))
     @pass(100ms)
   }
 
@@ -56,27 +61,27 @@ pub fn Night.play_until(edit self, is_done: fn(Call) -> Bool, first: Int? = none
 
 pub fn Night.clear_house(edit self) {
   @play_until(_ => false)
-  expect @show.call.ending?.outcome == :cleared
+  expect @broadcast.call.ending?.outcome == :cleared
 }
 
 // She stops beside the first radio that she finds, until he hangs up.
 pub fn Night.lose_call(edit self) {
   @play_until(call => call.loop_gain() > 1.2)
-  while @show.call.ending is none {
-    @hold_keys(nearest_keys(@show.call.body.velocity * -1.0))
+  while @broadcast.call.ending is none {
+    @hold_keys(nearest_keys(@broadcast.call.body.velocity * -1.0))
     @pass(100ms)
   }
 
   @hold_keys(Vector {})
-  expect @show.call.ending?.outcome == :cut_off
+  expect @broadcast.call.ending?.outcome == :cut_off
 }
 
 pub fn Night.pass(edit self, time: Duration) {
   wait(time)
   tick = (numbers_in(@tab.texts(css(".time dd"))[0])[0] * 60.0).round().to_int_clamped()
-  house = @houses[@show.turn()]
-  while @show.call.tick < tick { @show.step(house, @push) }
-  expect her_position(@tab).distance_to(@show.call.body.position) < 0.01
+  house = @houses[@broadcast.call_index()]
+  while @broadcast.call.tick < tick { @broadcast.step(house, @push) }
+  expect her_position(@tab).distance_to(@broadcast.call.body.position) < 0.01
 }
 
 fn Night.hold_keys(edit self, push: Vector) {

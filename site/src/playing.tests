@@ -45,7 +45,7 @@ pub fn past_shows(tab: BrowserTab) -> List<Text> {
 }
 
 pub fn dials(tab: BrowserTab) -> List<Text> {
-  tab.texts(css(".lamp, .time dd, .turn dd, .score dd"))
+  tab.texts(css(".lamp, .time dd, .call-number dd, .score dd"))
 }
 
 pub fn choices(tab: BrowserTab) -> List<Text> { tab.texts(css(".notice button")) }

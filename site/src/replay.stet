@@ -1,4 +1,4 @@
-// Plays back a finished show as it went out on the air.
+// Plays back a finished broadcast as it went out on the air.
 import browser
 import math
 import worker
@@ -40,7 +40,7 @@ pub fn play_or_pause() {
 }
 
 fn play() {
-  if game.show.tick == @last_tick { game.show_tick(0) }
+  if game.broadcast.tick == @last_tick { game.wind_to(0) }
   @is_rolling = true
   speaker.wake()
 }
@@ -52,7 +52,7 @@ pub fn pause() {
 }
 
 pub fn jump_to(tick: Int) {
-  game.show_tick(tick)
+  game.wind_to(tick)
   @jumps += 1
 }
 
@@ -73,19 +73,21 @@ pub action save() {
 task make_recording {
   run while @is_open
 
-  attempts = List.filled_by(game.tape[@last_tick].attempt() + 1, attempt => attempt)
+  tries = List.filled_by(game.tape[@last_tick].try_index() + 1, try_index => try_index)
   var samples = List<F32>()
-  for part in await all_of(attempts, it => await record_try(it)) { samples.extend(part) }
+  for part in await all_of(tries, it => await record_try(it)) { samples.extend(part) }
   @levels = (await worker.run(() => levels_in(samples))) else levels_in(samples)
   speaker.send(:load_tape(samples))
   @recording = samples
 }
 
 // Each try is recorded from silence, as it began live, so they can all be recorded at once.
-fn record_try(attempt: Int) -> List<F32> {
+fn record_try(try_index: Int) -> List<F32> {
   var cues = List<Cue>()
-  for show in game.tape[1..] {
-    if show.attempt() == attempt { cues.push(cue_for(game.bill[show.turn()], show.call)) }
+  for broadcast in game.tape[1..] {
+    if broadcast.try_index() == try_index {
+      cues.push(cue_for(game.bill[broadcast.call_index()], broadcast.call))
+    }
   }
 
   (await worker.run(() => record(cues))) else record(cues)
@@ -103,18 +105,18 @@ task roll {
   run while @is_open and @is_rolling and @recording is not none
   restart on @jumps
 
-  first_tick = game.show.tick
+  first_tick = game.broadcast.tick
   started = await Window.next_frame()
   @playing_from = (first_tick, started)
   speaker.send(:play_tape(first_tick))
-  while game.show.tick < @last_tick { catch_up(await Window.next_frame()) }
+  while game.broadcast.tick < @last_tick { catch_up(await Window.next_frame()) }
   pause()
 }
 
 fn catch_up(now: F64) {
   (first_tick, started) = @playing_from else return
   seconds = (now - started) / 1000.0
-  game.show_tick(first_tick + (seconds * F64(ticks_a_second)).round().to_int_clamped())
+  game.wind_to(first_tick + (seconds * F64(ticks_a_second)).round().to_int_clamped())
 }
 
 // The browser stops the sound of a page that's left or frozen, but not its clock.

@@ -250,11 +250,11 @@ test "a show is replayed and saved as one broadcast, without its hold or its wai
   night.clear_house()
 
   // Marge's question and the host's answer take 89 letters of four ticks.
-  second_call = night.show.call.ticks_taken() + 89 * 4
+  second_call = night.broadcast.call.ticks_taken() + 89 * 4
   wait(8s)
   night.take_next_call()
   night.play_until(call => call.switches.off_count == 1)
-  (held_at, held_spot) = (second_call + night.show.call.tick, her_position(tab))
+  (held_at, held_spot) = (second_call + night.broadcast.call.tick, her_position(tab))
   tab.press("p")
   wait(2s)
   tab.press("p")
@@ -263,9 +263,9 @@ test "a show is replayed and saved as one broadcast, without its hold or its wai
   live_show = heard_on_air()
 
   // His goodbye takes 56 letters.
-  ticks = second_call + night.show.call.ticks_taken() + 56 * 4
+  ticks = second_call + night.broadcast.call.ticks_taken() + 56 * 4
   expect tab.attribute("Position", "max") == "{ticks}"
-  expect tab.count(css(".switched")) == night.show.score().radios
+  expect tab.count(css(".switched")) == night.broadcast.score().radios
   for (tick, radios) in [
     (second_call + 30, 5),
     (200, 4),
@@ -279,7 +279,7 @@ test "a show is replayed and saved as one broadcast, without its hold or its wai
 
   // It rolls on from one call into the next.
   wait(1s)
-  expect tab.texts(css(".turn dd")) == ["2 of 5"]
+  expect tab.texts(css(".call-number dd")) == ["2 of 5"]
   tab.press("p")
   tab.type("Position", "{held_at}")
   expect her_position(tab) == held_spot
@@ -294,11 +294,11 @@ test "both tries of a call are replayed as they sounded, though the broadcast wa
   var night = Night(9)
   tab = night.tab
   night.clear_house()
-  first_try = night.show.call.ticks_taken() + 89 * 4
+  first_try = night.broadcast.call.ticks_taken() + 89 * 4
   wait(8s)
   night.take_next_call()
   night.lose_call()
-  second_try = first_try + night.show.call.ticks_taken() + 56 * 4
+  second_try = first_try + night.broadcast.call.ticks_taken() + 56 * 4
   wait(5s)
   open_replay(tab)
   expect tab.attribute("Position", "max") == "{second_try}"
@@ -311,12 +311,12 @@ test "both tries of a call are replayed as they sounded, though the broadcast wa
   tab.click("Take the call")
   night.pass(2s)
   night.lose_call()
-  ticks = second_try + night.show.call.ticks_taken() + 56 * 4
+  ticks = second_try + night.broadcast.call.ticks_taken() + 56 * 4
   wait(5s)
   open_replay(tab)
   expect tab.attribute("Position", "max") == "{ticks}"
   live_show = heard_on_air()
-  for (tick, turn, radios_off) in [
+  for (tick, call, radios_off) in [
     (second_try + 30, 2, "0 of 5"),
     (first_try + 300, 2, "1 of 5"),
     (30, 1, "0 of 4"),
@@ -325,7 +325,7 @@ test "both tries of a call are replayed as they sounded, though the broadcast wa
   ] {
     tab.type("Position", "{tick}")
     expect_in_step(tab, live_show)
-    expect tab.texts(css(".turn dd, aside h2")) == ["{turn} of 5", "{radios_off} radios off"]
+    expect tab.texts(css(".call-number dd, aside h2")) == ["{call} of 5", "{radios_off} radios off"]
   }
 
   tab.type("Position", "{ticks - 100}")
@@ -340,7 +340,7 @@ test "a first call that's rung back at once keeps its lost try on the tape, with
   var night = Night(9)
   tab = night.tab
   night.lose_call()
-  second_try = night.show.call.ticks_taken() + 56 * 4
+  second_try = night.broadcast.call.ticks_taken() + 56 * 4
   night.ring_back()
   expect falls_silent()
   start = heard_on_air().size
@@ -348,7 +348,8 @@ test "a first call that's rung back at once keeps its lost try on the tape, with
   night.pass(2s)
   night.lose_call()
   open_replay(tab)
-  expect tab.attribute("Position", "max") == "{second_try + night.show.call.ticks_taken() + 56 * 4}"
+  expect tab.attribute("Position", "max")
+    == "{second_try + night.broadcast.call.ticks_taken() + 56 * 4}"
   tab.click("Pause")
   tab.type("Position", "{second_try - 1}")
   expect tab.texts(css(".caption p")) == ["Ow. We seem to have lost her. Next caller, please!"]

@@ -85,8 +85,8 @@ fn house_without_sound(line: Int) -> House {
 
 test "every script is ASCII" {
   script = callers[each(0..callers.size)].script
-  lines = script.ramble + [script.greeting, script.question, script.answer]
-  expect lines.all(line => line.size == line.char_count())
+  sentences = script.ramble + [script.greeting, script.question, script.answer]
+  expect sentences.all(text => text.size == text.char_count())
 }
 
 test "every switch is in its radio's room, and can't be reached through a wall" {

@@ -13,12 +13,13 @@ import ./home { draw_home, is_fair }
 const regulars: List<Caller> = [marge, odile, doris, hattie, winnie]
 
 pub fn callers_for(number: ShowNumber) -> List<Caller> {
-  claim result.size == 5 and every turn, caller in result { is_fair(caller.house, 4 + turn) }
+  claim result.size == 5
+    and every call_index, caller in result { is_fair(caller.house, 4 + call_index) }
 
   var callers = List<Caller>()
-  for turn, regular in regulars {
-    var rng = random.stream(number, turn)
-    callers.push(Caller { ..regular, house: draw_home(edit rng, 4 + turn) })
+  for call_index, regular in regulars {
+    var rng = random.stream(number, call_index)
+    callers.push(Caller { ..regular, house: draw_home(edit rng, 4 + call_index) })
   }
 
   callers

@@ -8,7 +8,7 @@ import ../rules/house { House }
 fn expect_sound_houses(number: ShowNumber) {
   houses = callers_for(number).map(caller => caller.house)
   expect houses.map(house => house.radios.size) == [4, 5, 6, 7, 8]
-  for turn, house in houses {
+  for call_index, house in houses {
     expect 3 <= house.rooms.size <= 6 and not house.rugs.is_empty()
     expect house.doorways.any(way => way.door is not none)
     expect house.rooms.all(room => house.furniture.any(item => room.area.has(item.area.center())))
@@ -18,7 +18,7 @@ fn expect_sound_houses(number: ShowNumber) {
     expect_switches_at_home(house)
 
     // She starts at rest, in the quiet, with every radio heard and none seen.
-    var call = Call(house, lift: turn)
+    var call = Call(house, lift: call_index)
     call.step(house, Vector {})
     expect call.body.position == house.start and call.loop_gain() < 1.0
     expect call.echoes.all(echo => echo is not none) and not call.found.has(true)

@@ -5,7 +5,7 @@ import ../rules/door { doorstops }
 import ../rules/echo { listen }
 import ../rules/geometry { Vector, point }
 import ../rules/house { House }
-import ../rules/show { Show }
+import ../rules/broadcast { Broadcast }
 import ../rules/show_number { ShowNumber }
 import ../rules/torch { is_in_torchlight }
 import ./bill { callers_for }
@@ -154,17 +154,17 @@ fn Player.shelter_near(self, call: Call) -> Vector? {
 }
 
 // The show as it ends.
-fn play_show(number: ShowNumber, style: Style) -> Show {
+fn play_show(number: ShowNumber, style: Style) -> Broadcast {
   houses = callers_for(number).map(caller => caller.house)
-  var show = Show(houses[0])
-  for turn, house in houses {
-    if turn > 0 { show.go_on_to(house) }
+  var broadcast = Broadcast(houses[0])
+  for call_index, house in houses {
+    if call_index > 0 { broadcast.go_on_to(house) }
     var player = Player(style, house)
-    while show.call.ending is none { show.step(house, player.steering(show.call)) }
-    if show.call.ending?.outcome != :cleared { break }
+    while broadcast.call.ending is none { broadcast.step(house, player.steering(broadcast.call)) }
+    if broadcast.call.ending?.outcome != :cleared { break }
   }
 
-  show
+  broadcast
 }
 
 fn expect_wins(style: Style, won: [Int]) {

@@ -67,10 +67,10 @@ fn slides_to(switch: Vector, house: House) -> Bool {
 
 test "she can really slide along the lanes of a show, however the doors have been left" (
   number: ShowNumber,
-  turn: u8,
+  call_index: u8,
 ) {
   set_time_limit(120s)
-  var house = copy callers_for(number)[Int(turn) % 5].house, rng = random.new(number)
+  var house = copy callers_for(number)[Int(call_index) % 5].house, rng = random.new(number)
   expect house.radios.all(set => slides_to(set.switch, house))
   for edit way in house.doorways {
     if way.door is not none { way.door = F64(rng.below(7) * 35 - 105) }

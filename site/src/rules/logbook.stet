@@ -1,8 +1,8 @@
 // The best that each caller has done. This is kept in the browser.
 import json { Json }
+import ./ticks { Ticks }
 
 pub type StarCount = Int where 1 <= it <= 3
-pub type Ticks = Int where it >= 0
 
 // The two may come from different calls.
 pub data Best { stars: StarCount, ticks: Ticks }

@@ -1,6 +1,5 @@
 // How well an overnight show went.
-import ./logbook { Ticks }
-import ./ticks { clock }
+import ./ticks { Ticks, clock }
 
 const all_radios = 30
 

@@ -1,4 +1,4 @@
-import ./logbook { Ticks }
+import ./ticks { Ticks }
 
 fn score(radios: Size, seconds: Ticks) -> Score { Score { radios, ticks: seconds * 60 } }
 

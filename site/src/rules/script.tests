@@ -2,7 +2,7 @@ const script = Script { greeting: "Hi", ramble: ["Well", "Oh"], question: "Why?"
 
 fn words_at(tick: Int, ending: Ending? = none) -> Text? {
   speech = try script.speech_at(tick, ending)
-  "{speech.line.speaker.name}: {speech.said_so_far()}"
+  "{speech.sentence.speaker.name}: {speech.said_so_far()}"
 }
 
 test "the host says hello once, and she rambles for as long as it takes" {

@@ -1,5 +1,7 @@
 // A call moves on in equal steps, so that it goes the same way on every screen.
 
+pub type Ticks = Int where it >= 0
+
 pub const ticks_a_second = 60
 pub const tick_seconds = 1.0 / F64(ticks_a_second)
 

@@ -33,7 +33,7 @@ pub fn cue_for(caller: Caller, call: Call) -> Cue {
   }
 
   speech = caller.speech_in(call) else return cue
-  pitch = if speech.line.speaker == :host { host_pitch } else { caller.pitch }
+  pitch = if speech.sentence.speaker == :host { host_pitch } else { caller.pitch }
   Cue { ..cue, mouth: mouth_for(speech.letter() else ' '), pitch: pitch * intonation(speech) }
 }
 

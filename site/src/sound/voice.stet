@@ -32,10 +32,10 @@ pub table mouth_for(letter: u8) -> Mouth {
   else                            => :resting
 }
 
-// What to multiply her pitch by. A line lilts as it goes, and sinks toward its end unless it's a
-// question.
+// What to multiply her pitch by. A sentence lilts as it goes, and sinks toward its end unless it's
+// a question.
 pub fn intonation(speech: Speech) -> F64 {
-  text = speech.line.text
+  text = speech.sentence.text
   progress = min(F64(speech.letters) / F64(text.size), 1.0)
   lilt =
     0.11 * (F64(speech.letters) * 0.8).sin() + 0.06 * (F64(speech.letters + text.size) * 0.31).sin()

@@ -1,4 +1,4 @@
-import ../rules/script { Line }
+import ../rules/script { Sentence }
 import ./ear { loudness, purity }
 
 fn held(mouth: Mouth) -> List<F64> {
@@ -17,7 +17,7 @@ test "a space is silent, and a consonant is softer than a vowel" {
 }
 
 fn last_pitch(text: Str) -> F64 {
-  intonation(Speech { line: Line { speaker: :caller, text }, letters: text.size })
+  intonation(Speech { sentence: Sentence { speaker: :caller, text }, letters: text.size })
 }
 
 expect last_pitch("Am I on?") > last_pitch("I am on.") * 1.3

@@ -76,7 +76,7 @@ pub view ResultCard(outcome: Outcome) {
 }
 
 pub view ShowResultCard(outcome: Outcome) {
-  score = game.show.score()
+  score = game.broadcast.score()
 
   <section
     class="notice result"

@@ -31,7 +31,7 @@ test "a radio shows from when the torch finds it, and the lights come on when th
   tab = night.tab
   for found in 1..=4 {
     night.play_until(call => call.found.count(it => it) >= found)
-    call = night.show.call
+    call = night.broadcast.call
     (seen, off) = (call.found.count(it => it), call.switches.off_count)
     expect shown(tab) == [seen, seen, seen, seen - off, 4 - off]
   }
@@ -40,7 +40,7 @@ test "a radio shows from when the torch finds it, and the lights come on when th
   night.take_next_call()
   expect shown(tab) == [0, 0, 0, 0, 5]
   night.lose_call()
-  expect night.show.call.found.has(false)
+  expect night.broadcast.call.found.has(false)
   expect tab.count(css(".cabinet")) == 5 and tab.count(css(".lights-out, .bearing")) == 0
 }
 
@@ -68,7 +68,7 @@ test "a mark points at the doorway or the radio that its echo comes from, and gr
   night.play_until(call => call.switches.off_count == 1 and call.loop_gain() > 1.2)
   bedside = house.radios.first_where(set => set.name == "Bedside") else panic("it's in show 9")
   (way, size) = marks_on(night.tab)[0]
-  expect degrees_between(way, bedside.position - night.show.call.body.position) < 0.1
+  expect degrees_between(way, bedside.position - night.broadcast.call.body.position) < 0.1
   expect size > 1.5 * faint[0].1
 }
 
@@ -76,7 +76,7 @@ test "the dots show only within 250 cm of her, in her own room" {
   set_time_limit(240s)
   var night = Night(9)
   night.play_until(call => call.switches.off_count == 1 and call.loop_gain() > 1.2)
-  (tab, house, her) = (night.tab, night.house(), night.show.call.body.position)
+  (tab, house, her) = (night.tab, night.house(), night.broadcast.call.body.position)
   tab.press("p")
   wait(2s)
   scale = tab.bounding_box(css("canvas")).width / plot_width

@@ -22,7 +22,7 @@ pub view Introduction(caller: Caller) {
         <p>{caller.tip}</p>
       } else if not is_booking {
         <p>
-          "This is call {game.turn + 1} of {game.bill.size}, and the engineer starts her {game.call.lift} dB up."
+          "This is call {game.call_index + 1} of {game.bill.size}, and the engineer starts her {game.call.lift} dB up."
         </p>
       } else if booking.is_refused {
         <p class="refusal" role="alert">"A show's number is a whole number from 1 to 99999999."</p>
@@ -73,7 +73,7 @@ pub view Caption(caller: Caller, call: Call) {
   <div class="caption" style.--swell={call.feedback.swell().round_to(2)}>
     if caller.speech_in(call) is some(speech) {
       <b>
-        if speech.line.speaker == :host { "Host" } else { {caller.name} }
+        if speech.sentence.speaker == :host { "Host" } else { {caller.name} }
       </b>
       <p>{speech.said_so_far()}</p>
     } else {

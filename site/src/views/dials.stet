@@ -2,7 +2,7 @@
 import ../rules/call { Call, full_patience, ticks_until_news }
 import ../rules/caller { Caller }
 import ../rules/feedback { Feedback }
-import ../rules/show { Show }
+import ../rules/broadcast { Broadcast }
 import ../rules/ticks { clock, ticks_a_second }
 
 pub view Dials(caller: Caller, call: Call, lamp: Str, is_lit: Bool, children: view()) {
@@ -41,9 +41,9 @@ pub view Dials(caller: Caller, call: Call, lamp: Str, is_lit: Bool, children: vi
   </aside>
 }
 
-pub view ShowDials(show: Show, calls: Int, radios: Int) {
-  <div class="turn"><dt>"Call"</dt><dd>"{show.turn() + 1} of {calls}"</dd></div>
-  <div class="score"><dt>"Score"</dt><dd>"{show.score().radios} of {radios}"</dd></div>
+pub view ShowDials(broadcast: Broadcast, calls: Int, radios: Int) {
+  <div class="call-number"><dt>"Call"</dt><dd>"{broadcast.call_index() + 1} of {calls}"</dd></div>
+  <div class="score"><dt>"Score"</dt><dd>"{broadcast.score().radios} of {radios}"</dd></div>
 }
 
 view Bar(label: Str, share: F64) {

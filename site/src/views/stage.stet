@@ -57,5 +57,5 @@ pub view Stage(caller: Caller, call: Call, outfit: Int, is_dark: Bool) {
 
 fn is_talking(caller: Caller, call: Call) -> Bool {
   speech = caller.speech_in(call) else return false
-  speech.line.speaker == :caller and speech.letter() is some('a' | 'e' | 'i' | 'o' | 'u')
+  speech.sentence.speaker == :caller and speech.letter() is some('a' | 'e' | 'i' | 'o' | 'u')
 }

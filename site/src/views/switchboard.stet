@@ -29,7 +29,7 @@ pub view Switchboard() {
         <div class="name">"Overnight"</div>
         <div class="best">"Lights out"</div>
       } else {
-        <Line line={line}/>
+        <LineLabel line={line}/>
       }
     }
   </tabs.Tabs>
@@ -47,7 +47,7 @@ fn keep_line(event: KeyboardEvent) {
   controls.hold_key(event.code)
 }
 
-view Line(line: Int) {
+view LineLabel(line: Int) {
   name = callers[line].name
 
   <div class="name">{name}</div>

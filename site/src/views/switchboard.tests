@@ -31,11 +31,11 @@ test "with the focus on the switchboard, the arrows steer on the air, and change
   wait(400ms)
   tab.key_repeat("left")
   tab.key_up("left")
-  expect tab.texts(css(".lamp, .turn dd")) == ["On air", "1 of 5"]
+  expect tab.texts(css(".lamp, .call-number dd")) == ["On air", "1 of 5"]
   expect her_position(tab).x < start.x - 5.0
   for key in ["right", "home", "end"] {
     tab.press(key)
-    expect tab.texts(css(".lamp, .turn dd")) == ["On air", "1 of 5"]
+    expect tab.texts(css(".lamp, .call-number dd")) == ["On air", "1 of 5"]
   }
 
   tab.press("p")

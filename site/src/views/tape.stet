@@ -23,15 +23,15 @@ pub view TapePlayer() {
       }
       <div
         class="to-come"
-        style.left="{F64(game.show.tick) * 100.0 / F64(replay.last_tick)}%"
+        style.left="{F64(game.broadcast.tick) * 100.0 / F64(replay.last_tick)}%"
       ></div>
       <input
         type="range"
         aria-label="Position"
-        aria-valuetext={clock(game.show.tick)}
+        aria-valuetext={clock(game.broadcast.tick)}
         min="0"
         max={replay.last_tick}
-        value={game.show.tick}
+        value={game.broadcast.tick}
         on.input={replay.jump_to(value)}
         on.keydown={wind(event)}
       />
@@ -58,7 +58,7 @@ fn wind(event: KeyEvent) {
   if event.ctrl or event.alt or event.meta { return }
   seconds = seconds_for(event.key) else return
   event.prevent_default()
-  replay.jump_to(game.show.tick + seconds * ticks_a_second)
+  replay.jump_to(game.broadcast.tick + seconds * ticks_a_second)
 }
 
 // A green line marks where each radio went off.

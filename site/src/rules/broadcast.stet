@@ -1,5 +1,5 @@
-// Calls that go out one after another, to the same host. The overnight show has five, and each line
-// is a show of one.
+// Calls that go out one after another, to the same host. An overnight show's broadcast has five,
+// and a caller's own line has one.
 import ./call { Call }
 import ./echo { are_heard }
 import ./geometry { Vector }
@@ -11,7 +11,7 @@ import ./ticks { ticks_a_second }
 const calls_to_win = 5
 const ring_back_patience = 2 * ticks_a_second
 
-pub type Show {
+pub type Broadcast {
   pub readonly call: Call,
   // The radios that have been scored in this house, in any try, each with the time on the air when
   // it was.
@@ -39,21 +39,21 @@ pub type Show {
       or (@call.switches.is_on(radio) and @ring_backs == 1)
   }
 
-pub fn Show.new(house: House) -> Show {
+pub fn Broadcast.new(house: House) -> Broadcast {
   claim is_fresh(result.call, house) and result.call.patience == 4 * 60
   claim result.earlier.is_empty() and radios_off(result) == 0
   claim result.ring_backs == 0 and result.ticks_on_air == 0
 
-  Show { call: Call(house), scored: Switches(house.radios.size) }
+  Broadcast { call: Call(house), scored: Switches(house.radios.size) }
 }
 
 // Which call this is, from 0.
-pub fn Show.turn(self) -> Int { @earlier.size }
+pub fn Broadcast.call_index(self) -> Int { @earlier.size }
 
-// Which try this is, from 0, counting through the whole show.
-pub fn Show.attempt(self) -> Int { @turn() + @ring_backs }
+// Which try this is, from 0, counting through all the calls.
+pub fn Broadcast.try_index(self) -> Int { @call_index() + @ring_backs }
 
-pub fn Show.step(edit self, house: House, steering: Vector) {
+pub fn Broadcast.step(edit self, house: House, steering: Vector) {
   claim are_heard(@call.echoes, house, @call.doors, @call.switches, @call.body.position)
   claim @earlier == old @earlier and stay_off(old @call.switches, @call.switches)
   claim @ring_backs == old @ring_backs
@@ -76,7 +76,7 @@ pub fn Show.step(edit self, house: House, steering: Vector) {
   @tick += 1
 }
 
-pub fn Show.go_on_to(edit self, house: House) {
+pub fn Broadcast.go_on_to(edit self, house: House) {
   require @call.ending?.outcome == :cleared
   claim is_fresh(@call, house) and @call.patience == old @call.patience
   claim @earlier == old @earlier + [old @scored] and @ticks_on_air == old @ticks_on_air
@@ -90,14 +90,16 @@ pub fn Show.go_on_to(edit self, house: House) {
   @call = Call(house, patience: @call.patience, lift: @earlier.size)
 }
 
-pub fn Show.can_ring_back(self) -> Bool { @call.ending?.outcome == :cut_off and @ring_backs == 0 }
+pub fn Broadcast.can_ring_back(self) -> Bool {
+  @call.ending?.outcome == :cut_off and @ring_backs == 0
+}
 
 // The same call begins again, in the same house.
-pub fn Show.ring_back(edit self, house: House) {
+pub fn Broadcast.ring_back(edit self, house: House) {
   require @can_ring_back() and house.radios.size == @scored.off_at.size
   claim is_fresh(@call, house) and @call.patience == 2 * 60 and @call.lift == old @call.lift
   claim @call.feedback.howled_ticks == 0 and not @call.found.has(true)
-  claim identical(self, Show { ..old self, call: @call, ring_backs: 1 })
+  claim identical(self, Broadcast { ..old self, call: @call, ring_backs: 1 })
 
   // The player loses nothing by it.
   claim if (old self).score() returns before { @score() == before }
@@ -114,7 +116,7 @@ spec fn is_fresh(call: Call, house: House) -> Bool {
     and are_heard(call.echoes, house, call.doors, call.switches, call.body.position)
 }
 
-pub fn Show.score(self) -> Score {
+pub fn Broadcast.score(self) -> Score {
   claim result.radios == radios_off(self)
 
   // Nobody scores more radios than the houses so far have had.
@@ -136,7 +138,7 @@ pub fn Show.score(self) -> Score {
   Score {
     radios: @earlier.sum(it => it.off_count) + @scored.off_count,
     ticks: max(@earlier.map(it => it.last_tick()).max() else 0, @scored.last_tick()),
-    is_won: @turn() + 1 == calls_to_win and @call.ending?.outcome == :cleared,
+    is_won: @call_index() + 1 == calls_to_win and @call.ending?.outcome == :cleared,
   }
 }
 
@@ -144,6 +146,8 @@ spec fn is_scored_by(switches: Switches, tick: Int) -> Bool {
   every off_at in switches.off_at { (off_at else 0) <= tick }
 }
 
-spec fn radios_off(show: Show) -> Int { show.earlier.sum(count_off) + count_off(show.scored) }
+spec fn radios_off(broadcast: Broadcast) -> Int {
+  broadcast.earlier.sum(count_off) + count_off(broadcast.scored)
+}
 
 spec fn count_off(switches: Switches) -> Int { switches.off_at.count(tick => tick is not none) }
