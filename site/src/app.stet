@@ -1,6 +1,5 @@
 import icons { Icon }
 import widgets/tabs
-import ./callers/lineup { callers }
 import ./commands
 import ./controls
 import ./game
@@ -47,9 +46,6 @@ view Page() {
 }
 
 view Scene() {
-  live outfit =
-    callers.find_where(it => it.name == game.caller.name) else panic("every caller has a line")
-
   // If the switchboard kept the focus, it would take the arrow keys for itself.
   task take_focus {
     run while game.phase == :on_air
@@ -58,7 +54,7 @@ view Scene() {
   }
 
   <div id="scene" class="scene" tabindex="-1" on.keydown={controls.keep_from_scrolling(event)}>
-    <Stage caller={game.caller} call={game.call} outfit={@outfit} is_dark={game.is_dark}/>
+    <Stage caller={game.caller} call={game.call} is_dark={game.is_dark}/>
     if game.phase == :paused { <PauseCard/> }
   </div>
 }

@@ -1,5 +1,5 @@
 // A bungalow with one radio to a room, for learning to slide.
-import ../rules/caller { Caller }
+import ../rules/caller { Caller, Outfit }
 import ../rules/geometry { point, rect }
 import ../rules/house { House, Room, doorway, piece, radio }
 import ../rules/script { Script }
@@ -8,6 +8,7 @@ pub const doris = Caller {
   name: "Doris",
   tip: "Slide her over every green switch before her echo becomes a howl. Socks have no brakes!",
   pitch: 235.0,
+  outfit: Outfit { gown: "#3f7fd9", hair: "#d9d4e6", skin: "#f8cfae" },
   par_seconds: 15,
   house: bungalow,
   script: words,

@@ -1,5 +1,5 @@
 // Six rooms off one corridor, and a radio in every one.
-import ../rules/caller { Caller }
+import ../rules/caller { Caller, Outfit }
 import ../rules/geometry { point, rect }
 import ../rules/house { House, Room, doorway, piece, radio }
 import ../rules/script { Script }
@@ -8,6 +8,7 @@ pub const hattie = Caller {
   name: "Hattie",
   tip: "Sound pours straight out of a doorway, and fades round the corner. Rest between the doors.",
   pitch: 172.0,
+  outfit: Outfit { gown: "#1f9bb5", hair: "#8e8e96", skin: "#99643f" },
   par_seconds: 28,
   house: boarding_house,
   script: words,

@@ -1,5 +1,5 @@
 // A long way round, through one door after another.
-import ../rules/caller { Caller }
+import ../rules/caller { Caller, Outfit }
 import ../rules/geometry { point, rect }
 import ../rules/house { House, Room, doorway, piece, radio }
 import ../rules/script { Script }
@@ -8,6 +8,7 @@ pub const marge = Caller {
   name: "Marge",
   tip: "A shut door keeps the sound in. Once you've bumped one open, don't hang about.",
   pitch: 190.0,
+  outfit: Outfit { gown: "#2fa37c", hair: "#c2572b", skin: "#fbd9bf" },
   par_seconds: 18,
   house: apartment,
   script: words,

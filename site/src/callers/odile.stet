@@ -1,5 +1,5 @@
 // One large room with nothing but furniture to hide behind.
-import ../rules/caller { Caller }
+import ../rules/caller { Caller, Outfit }
 import ../rules/geometry { point, rect }
 import ../rules/house { House, Room, doorway, piece, radio }
 import ../rules/script { Script }
@@ -8,6 +8,7 @@ pub const odile = Caller {
   name: "Odile",
   tip: "Red dots feed the howl. Duck into the quiet behind the furniture to let the echo die down.",
   pitch: 290.0,
+  outfit: Outfit { gown: "#7c4fc4", hair: "#35282b", skin: "#b97d54" },
   par_seconds: 20,
   house: salon,
   script: words,

@@ -1,5 +1,5 @@
 // The most radios of all, with two ways round.
-import ../rules/caller { Caller }
+import ../rules/caller { Caller, Outfit }
 import ../rules/geometry { point, rect }
 import ../rules/house { House, Room, doorway, piece, radio }
 import ../rules/script { Script }
@@ -8,6 +8,7 @@ pub const winnie = Caller {
   name: "Winnie",
   tip: "Every radio adds to the echo, so pick your way into the showroom with care.",
   pitch: 255.0,
+  outfit: Outfit { gown: "#3b5ba9", hair: "#f1e3b4", skin: "#eebd92" },
   par_seconds: 22,
   house: shop,
   script: words,

@@ -9,10 +9,14 @@ pub data Caller {
   tip: Text,
   // The pitch of her voice, in hertz.
   pitch: F64,
+  outfit: Outfit,
   par_seconds: Int,
   house: House,
   script: Script,
 }
+
+// The colors that she's drawn in.
+pub data Outfit { gown: Literal, hair: Literal, skin: Literal }
 
 pub fn Caller.speech_in(self, call: Call) -> Speech? { @script.speech_at(call.tick, call.ending) }
 

@@ -1,12 +1,19 @@
 // The caller, in her curlers and her socks.
+import ../rules/caller { Outfit }
 import ../rules/socks { Body }
 
-// `outfit` chooses her colors, and `alarm` goes from 0 to 1 as the echo swells.
-pub view Figure(body: Body, outfit: Int, is_talking: Bool, alarm: F64) {
+// `alarm` goes from 0 to 1 as the echo swells.
+pub view Figure(body: Body, outfit: Outfit, is_talking: Bool, alarm: F64) {
   lean = body.velocity.x / 22.0
   stride = 9.0 + body.velocity.length() / 30.0
 
-  <g class="figure outfit-{outfit}" transform="translate({body.position.x} {body.position.y})">
+  <g
+    class="figure"
+    style.--gown={outfit.gown}
+    style.--hair={outfit.hair}
+    style.--skin={outfit.skin}
+    transform="translate({body.position.x} {body.position.y})"
+  >
     <radialGradient id="spotlight">
       <stop offset="0.5" stop-color="#fff6dc" stop-opacity="0.6"/>
       <stop offset="1" stop-color="#fff6dc" stop-opacity="0"/>

@@ -4,7 +4,7 @@ import ../playing { page_in }
 with test_tabs
 
 pub fn outfit_on(tab: BrowserTab) -> Text {
-  tab.attribute(css(".figure"), "class") else panic("she's dressed")
+  tab.attribute(css(".figure"), "style") else panic("she's dressed")
 }
 
 // What each of these callers wears on her own line.
@@ -17,6 +17,10 @@ pub fn outfits_of(names: [Str]) -> List<Text> {
 
   tab.close()
   outfits
+}
+
+test "Doris is drawn in her own colors" {
+  expect outfits_of(["Doris"]) == ["--gown: #3f7fd9; --hair: #d9d4e6; --skin: #f8cfae;"]
 }
 
 test "no two callers are dressed alike" {

@@ -12,7 +12,7 @@ import ./furniture { Furnishings }
 import ./rays { Rays }
 import ./ripples { Ripples }
 
-pub view Stage(caller: Caller, call: Call, outfit: Int, is_dark: Bool) {
+pub view Stage(caller: Caller, call: Call, is_dark: Bool) {
   house = caller.house
 
   <div
@@ -45,7 +45,7 @@ pub view Stage(caller: Caller, call: Call, outfit: Int, is_dark: Bool) {
       }
       <Figure
         body={call.body}
-        outfit={outfit}
+        outfit={caller.outfit}
         is_talking={is_talking(caller, call)}
         alarm={call.feedback.swell()}
       />
