@@ -38,7 +38,7 @@ view Page() {
       lamp={game.phase.lamp}
       is_lit={game.phase == :on_air}
     >
-      if game.number is not none {
+      if game.is_overnight {
         <ShowDials broadcast={game.broadcast} calls={game.bill.size} radios={game.radios_in_show}/>
       }
     </Dials>
@@ -67,10 +67,9 @@ view Desk() {
       <Caption caller={game.caller} call={game.call}/>
     }
     if game.phase == :ended and game.call.ending is some(ending) {
-      if game.number is none {
-        <ResultCard outcome={ending.outcome}/>
-      } else {
-        <ShowResultCard outcome={ending.outcome}/>
+      match game.program {
+        :line(_) => <ResultCard outcome={ending.outcome}/>
+        :show(number) => <ShowResultCard number={number} outcome={ending.outcome}/>
       }
     }
     if game.phase == :replaying { <TapePlayer/> }

@@ -14,14 +14,14 @@ pub fn offer_today() {
 pub fn offer(number: ShowNumber) {
   @typed = "{number}"
   @is_refused = false
-  game.choose_show(number)
+  game.choose(:show(number))
 }
 
 // The house on the page is always that of the last good number.
 pub fn retype(text: Str) {
   @typed = text
   @is_refused = false
-  if read_number(text) is some(number) { game.choose_show(number) }
+  if read_number(text) is some(number) { game.choose(:show(number)) }
 }
 
 pub fn take_first_call() {

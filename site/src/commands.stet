@@ -10,7 +10,7 @@ pub live all: List<shortcuts.Command<Command>> = [
   shortcuts.Command { id: Command.hold, label: "Pause or resume a call or a replay", keys: "p" },
   shortcuts.Command {
     id: Command.start_over,
-    label: if game.number is none { "Start the call over" } else { "Start the whole show over" },
+    label: if game.is_overnight { "Start the whole show over" } else { "Start the call over" },
     keys: "r",
   },
   shortcuts.Command { id: Command.help, label: "Show this help", keys: "?" },

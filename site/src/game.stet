@@ -2,8 +2,7 @@
 import storage
 import ./callers/lineup { callers }
 import ./controls
-import ./overnight/bill { callers_for }
-import ./rules/caller { Caller }
+import ./program { Program }
 import ./rules/logbook { Best, Logbook }
 import ./rules/scorebook { Scorebook }
 import ./rules/broadcast { Broadcast }
@@ -24,28 +23,24 @@ pub table Phase | lamp: Str {
   replaying     | "Replay"
 }
 
-// The overnight show has the place after the five lines, and only it has a number.
-pub const overnight_line = callers.size
-pub var line = 0
-pub var number: ShowNumber? = none
-pub var phase = Phase.waiting
-
-// The broadcast's callers, in order.
-pub var bill: List<Caller> = [callers[0]]
+pub var program = Program.line(0)
 pub var broadcast = Broadcast(callers[0].house)
+pub var phase = Phase.waiting
 
 // The broadcast as it stood at each tick.
 pub var tape = List<Broadcast>()
 
+pub live is_overnight = @program is :show(_)
+pub live bill = @program.bill()
 pub live call_index = @broadcast.call_index()
 pub live try_index = @broadcast.try_index()
 pub live caller = @bill[@call_index]
 pub live call = @broadcast.call
 pub live has_begun = @broadcast.tick > 0
-pub live is_dark = @number is not none and @phase is :waiting | :on_air | :paused
+pub live is_dark = @is_overnight and @phase is :waiting | :on_air | :paused
 pub live radios_in_show = @bill.sum(it => it.house.radios.size)
 pub live has_next_call = @call.ending?.outcome == :cleared and @call_index + 1 < @bill.size
-pub live can_ring_back = @number is not none and @broadcast.can_ring_back()
+pub live can_ring_back = @is_overnight and @broadcast.can_ring_back()
 
 live logbook = storage.slot("logbook", Logbook {})
 pub live bests = @logbook.value.by_caller
@@ -53,20 +48,8 @@ pub live bests = @logbook.value.by_caller
 live saved_scores = storage.slot("scorebook", Scorebook())
 pub live scorebook = @saved_scores.value
 
-pub fn choose_line(chosen: Int) {
-  @line = chosen
-  @number = none
-  stand_by([callers[chosen]])
-}
-
-pub fn choose_show(chosen: ShowNumber) {
-  @line = overnight_line
-  @number = chosen
-  stand_by(callers_for(chosen))
-}
-
-fn stand_by(take chosen: List<Caller>) {
-  @bill = chosen
+pub fn choose(chosen: Program) {
+  @program = chosen
   @broadcast = Broadcast(@bill[0].house)
   @phase = :waiting
   speaker.send(:stop)
@@ -168,7 +151,7 @@ fn advance() {
 
 fn wrap_up() {
   @phase = :ended
-  if @number is some(played) { record_score(played) } else { record_stars() }
+  if @program is :show(played) { record_score(played) } else { record_stars() }
 }
 
 fn record_score(played: ShowNumber) {

@@ -60,10 +60,9 @@ pub action save() {
   skip if running
 
   samples = @recording else return
-  name = if game.number is some(number) {
-    "Overnight show {number}.wav"
-  } else {
-    "{game.caller.name} on the air.wav"
+  name = match game.program {
+    :line(_) => "{game.caller.name} on the air.wav"
+    :show(number) => "Overnight show {number}.wav"
   }
 
   bytes = (await worker.run(() => wav.encode(samples))) else wav.encode(samples)

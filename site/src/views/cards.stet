@@ -1,12 +1,12 @@
 // The cards for a call that's paused, and for one that has ended.
 import icons { Icon }
 import ../booking
-import ../callers/lineup { callers }
 import ../controls
 import ../game
 import ../replay
 import ../rules/call { Outcome }
 import ../rules/caller { Star }
+import ../rules/show_number { ShowNumber }
 import ../rules/ticks { clock }
 
 pub view PauseCard() {
@@ -18,7 +18,7 @@ pub view PauseCard() {
       </button>
       <button on.click={game.start_over()}>
         <Icon name={icons.rotate_ccw}/>
-        if game.number is none { "Start over" } else { "Start the show over" }
+        if game.is_overnight { "Start the show over" } else { "Start over" }
       </button>
     </footer>
   </section>
@@ -33,7 +33,7 @@ table headline(outcome: Outcome) -> Str {
 pub view ResultCard(outcome: Outcome) {
   live earned = game.caller.stars_for(game.call)
 
-  has_next = outcome == :cleared and game.line + 1 < callers.size
+  has_next = outcome == :cleared and game.program.next_line() is not none
   radios = game.caller.house.radios.size
 
   <section
@@ -61,7 +61,7 @@ pub view ResultCard(outcome: Outcome) {
     </ul>
     <footer>
       if has_next {
-        <button class="primary" autofocus on.click={game.choose_line(game.line + 1)}>
+        <button class="primary" autofocus on.click={game.choose(game.program.next_line() else return)}>
           <Icon name={icons.phone_forwarded}/>"Next caller"
         </button>
       }
@@ -75,7 +75,7 @@ pub view ResultCard(outcome: Outcome) {
   </section>
 }
 
-pub view ShowResultCard(outcome: Outcome) {
+pub view ShowResultCard(number: ShowNumber, outcome: Outcome) {
   score = game.broadcast.score()
 
   <section
@@ -100,7 +100,7 @@ pub view ShowResultCard(outcome: Outcome) {
         </button>
       </footer>
     } else {
-      if game.number is some(number) and game.scorebook.best_for(number) is some(best) {
+      if game.scorebook.best_for(number) is some(best) {
         <p class="remark">"Your best in show {number} is {best.in_words()}."</p>
       }
       <footer>

@@ -9,7 +9,7 @@ import ./past_shows { PastShows }
 pub view Introduction(caller: Caller) {
   var is_listing = false
 
-  is_booking = game.number is not none and not game.has_begun
+  is_booking = game.is_overnight and not game.has_begun
 
   <form
     class="introduction"
@@ -18,7 +18,7 @@ pub view Introduction(caller: Caller) {
   >
     <div>
       <h2>"{caller.name} is on the line, and so are her {caller.house.radios.size} radios."</h2>
-      if game.number is none {
+      if not game.is_overnight {
         <p>{caller.tip}</p>
       } else if not is_booking {
         <p>

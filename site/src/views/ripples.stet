@@ -21,7 +21,7 @@ table Shade | least_gain: F64 | color: Str {
 
 pub view Ripples() {
   <canvas
-    key={(game.line, game.number, game.try_index)}
+    key={(game.program, game.try_index)}
     width={plot_width}
     height={plot_height}
     aria-hidden="true"

@@ -8,7 +8,10 @@ import ../controls
 import ../game
 import ../rules/ticks { clock }
 
-const lines = List.filled_by(game.overnight_line + 1, line => line)
+// All the overnight shows share one tab.
+type Tab = line(Int) | overnight
+
+const all_tabs = List.filled_by(callers.size, line => Tab.line(line)) + [Tab.overnight]
 
 // During a call, a click leaves the focus where it is.
 pub view Switchboard() {
@@ -16,20 +19,21 @@ pub view Switchboard() {
     id="lines"
     class="switchboard"
     aria-label="Callers"
-    items={lines}
-    selected={game.line}
-    on.select={
-      if value == game.overnight_line { booking.offer_today() } else { game.choose_line(value) }
-    }
+    items={all_tabs}
+    selected={if game.program is :line(line) { Tab.line(line) } else { Tab.overnight }}
+    on.select={match value {
+      :line(line) => game.choose(:line(line))
+      :overnight => booking.offer_today()
+    }}
     on.mousedown={if game.phase == :on_air { event.prevent_default() }}
     on.mount={element.on_keydown(event => keep_line(event), capture: true)}
   >
-    view label(line) {
-      if line == game.overnight_line {
+    view label(tab) {
+      if tab is :line(line) {
+        <LineLabel line={line}/>
+      } else {
         <div class="name">"Overnight"</div>
         <div class="best">"Lights out"</div>
-      } else {
-        <LineLabel line={line}/>
       }
     }
   </tabs.Tabs>
