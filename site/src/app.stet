@@ -39,7 +39,7 @@ view Page() {
       is_lit={game.phase == :on_air}
     >
       if game.is_overnight {
-        <ShowDials broadcast={game.broadcast} calls={game.bill.size} radios={game.radios_in_show}/>
+        <ShowDials broadcast={game.broadcast}/>
       }
     </Dials>
   </div>

@@ -38,8 +38,7 @@ pub live caller = @bill[@call_index]
 pub live call = @broadcast.call
 pub live has_begun = @broadcast.tick > 0
 pub live is_dark = @is_overnight and @phase is :waiting | :on_air | :paused
-pub live radios_in_show = @bill.sum(it => it.house.radios.size)
-pub live has_next_call = @call.ending?.outcome == :cleared and @call_index + 1 < @bill.size
+pub live has_next_call = @is_overnight and @broadcast.has_next_call()
 pub live can_ring_back = @is_overnight and @broadcast.can_ring_back()
 
 live logbook = storage.slot("logbook", Logbook {})

@@ -7,6 +7,7 @@ import ../callers/odile { odile }
 import ../callers/winnie { winnie }
 import ../rules/caller { Caller }
 import ../rules/show_number { ShowNumber }
+import ../rules/show_size { radios_by_call }
 import ./home { draw_home, is_fair }
 
 // Odile says that she has five radios, and Winnie eight.
@@ -17,9 +18,9 @@ pub fn callers_for(number: ShowNumber) -> List<Caller> {
     and every call_index, caller in result { is_fair(caller.house, 4 + call_index) }
 
   var callers = List<Caller>()
-  for call_index, regular in regulars {
+  for call_index, radios in radios_by_call {
     var rng = random.stream(number, call_index)
-    callers.push(Caller { ..regular, house: draw_home(edit rng, 4 + call_index) })
+    callers.push(Caller { ..regulars[call_index], house: draw_home(edit rng, radios) })
   }
 
   callers

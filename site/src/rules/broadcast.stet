@@ -5,10 +5,10 @@ import ./echo { are_heard }
 import ./geometry { Vector }
 import ./house { House }
 import ./score { Score }
+import ./show_size { calls_in_show }
 import ./switches { Switches, stay_off }
 import ./ticks { ticks_a_second }
 
-const calls_to_win = 5
 const ring_back_patience = 2 * ticks_a_second
 
 pub type Broadcast {
@@ -76,6 +76,11 @@ pub fn Broadcast.step(edit self, house: House, steering: Vector) {
   @tick += 1
 }
 
+// This and `can_ring_back` are for a show. A line's one call is never followed by another.
+pub fn Broadcast.has_next_call(self) -> Bool {
+  @call.ending?.outcome == :cleared and @call_index() + 1 < calls_in_show
+}
+
 pub fn Broadcast.go_on_to(edit self, house: House) {
   require @call.ending?.outcome == :cleared
   claim is_fresh(@call, house) and @call.patience == old @call.patience
@@ -138,7 +143,7 @@ pub fn Broadcast.score(self) -> Score {
   Score {
     radios: @earlier.sum(it => it.off_count) + @scored.off_count,
     ticks: max(@earlier.map(it => it.last_tick()).max() else 0, @scored.last_tick()),
-    is_won: @call_index() + 1 == calls_to_win and @call.ending?.outcome == :cleared,
+    is_won: @call_index() + 1 == calls_in_show and @call.ending?.outcome == :cleared,
   }
 }
 

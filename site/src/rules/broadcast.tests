@@ -322,6 +322,7 @@ test "the score is the different radios that went off, up to the last of them" (
     ticks_before += ending.tick
     if ending.outcome == :cut_off { hang_ups += 1 }
     expect broadcast.can_ring_back() == (ending.outcome == :cut_off and hang_ups == 1)
+    expect broadcast.has_next_call() == (ending.outcome == :cleared and radios < 8)
     if broadcast.can_ring_back() {
       ring_back(edit broadcast)
     } else if ending.outcome == :cleared and broadcast.call_index() < 4 {

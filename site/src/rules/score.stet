@@ -1,12 +1,11 @@
 // How well an overnight show went.
+import ./show_size { radios_in_show }
 import ./ticks { Ticks, clock }
-
-const all_radios = 30
 
 // `ticks` is the time on the air up to the last radio that was switched off. After a ring back, a
 // show can score every radio and still be lost.
 pub data Score { radios: Size, ticks: Ticks, is_won: Bool = false }
-  where not is_won or radios == all_radios
+  where not is_won or radios == radios_in_show
 
 // A score that was saved without `is_won` is a win just when it has every radio. This isn't a new
 // version of the record, since an older page that's still open would then throw all the scores
@@ -19,7 +18,7 @@ pub Score is StandIn {
   }
 
   fn from_stand_in(take saved: SavedScore) -> Score? {
-    is_won = saved.radios == all_radios and saved.is_won != false
+    is_won = saved.radios == radios_in_show and saved.is_won != false
     Score { radios: saved.radios, ticks: saved.ticks, is_won }
   }
 }

@@ -7,6 +7,7 @@ import ../replay
 import ../rules/call { Outcome }
 import ../rules/caller { Star }
 import ../rules/show_number { ShowNumber }
+import ../rules/show_size { radios_in_show }
 import ../rules/ticks { clock }
 
 pub view PauseCard() {
@@ -61,7 +62,11 @@ pub view ResultCard(outcome: Outcome) {
     </ul>
     <footer>
       if has_next {
-        <button class="primary" autofocus on.click={game.choose(game.program.next_line() else return)}>
+        <button
+          class="primary"
+          autofocus
+          on.click={game.choose(game.program.next_line() else return)}
+        >
           <Icon name={icons.phone_forwarded}/>"Next caller"
         </button>
       }
@@ -86,9 +91,7 @@ pub view ShowResultCard(number: ShowNumber, outcome: Outcome) {
     <h2>
       if score.is_won { "Quiet till morning" } else { {headline(outcome)} }
     </h2>
-    <p role="status">
-      "{score.radios} of {game.radios_in_show} radios off in {clock(score.ticks)}"
-    </p>
+    <p role="status">"{score.radios} of {radios_in_show} radios off in {clock(score.ticks)}"</p>
     if game.has_next_call {
       <p class="remark">"The host has {clock(game.call.patience)} of patience left."</p>
       <footer>

@@ -4,6 +4,7 @@ import ../booking
 import ../game
 import ../rules/call { Call }
 import ../rules/caller { Caller }
+import ../rules/show_size { calls_in_show }
 import ./past_shows { PastShows }
 
 pub view Introduction(caller: Caller) {
@@ -22,7 +23,7 @@ pub view Introduction(caller: Caller) {
         <p>{caller.tip}</p>
       } else if not is_booking {
         <p>
-          "This is call {game.call_index + 1} of {game.bill.size}, and the engineer starts her {game.call.lift} dB up."
+          "This is call {game.call_index + 1} of {calls_in_show}, and the engineer starts her {game.call.lift} dB up."
         </p>
       } else if booking.is_refused {
         <p class="refusal" role="alert">"A show's number is a whole number from 1 to 99999999."</p>

@@ -1,8 +1,9 @@
 // The engineer's dials, beside the house.
+import ../rules/broadcast { Broadcast }
 import ../rules/call { Call, full_patience, ticks_until_news }
 import ../rules/caller { Caller }
 import ../rules/feedback { Feedback }
-import ../rules/broadcast { Broadcast }
+import ../rules/show_size { calls_in_show, radios_in_show }
 import ../rules/ticks { clock, ticks_a_second }
 
 pub view Dials(caller: Caller, call: Call, lamp: Str, is_lit: Bool, children: view()) {
@@ -41,9 +42,11 @@ pub view Dials(caller: Caller, call: Call, lamp: Str, is_lit: Bool, children: vi
   </aside>
 }
 
-pub view ShowDials(broadcast: Broadcast, calls: Int, radios: Int) {
-  <div class="call-number"><dt>"Call"</dt><dd>"{broadcast.call_index() + 1} of {calls}"</dd></div>
-  <div class="score"><dt>"Score"</dt><dd>"{broadcast.score().radios} of {radios}"</dd></div>
+pub view ShowDials(broadcast: Broadcast) {
+  <div class="call-number">
+    <dt>"Call"</dt><dd>"{broadcast.call_index() + 1} of {calls_in_show}"</dd>
+  </div>
+  <div class="score"><dt>"Score"</dt><dd>"{broadcast.score().radios} of {radios_in_show}"</dd></div>
 }
 
 view Bar(label: Str, share: F64) {
