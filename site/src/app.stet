@@ -10,7 +10,7 @@ import ./views/dials { Dials, ShowDials }
 import ./views/help { Help }
 import ./views/masthead { Masthead }
 import ./views/stage { Stage }
-import ./views/tape { TapePlayer }
+import ./views/tape_player { TapePlayer }
 
 with speaker.Cable = speaker.ToAudioThread {}
 

@@ -1,18 +1,13 @@
-// The broadcast that's on the page, and the loop that runs it.
-import storage
+// The broadcast that's on the page, and how it goes from one phase to the next.
 import ./callers/lineup { callers }
 import ./controls
+import ./frames
 import ./program { Program }
-import ./rules/logbook { Best, Logbook }
-import ./rules/scorebook { Scorebook }
+import ./records
 import ./rules/broadcast { Broadcast }
-import ./rules/show_number { ShowNumber }
-import ./rules/ticks { tick_seconds }
 import ./sound/cue { cue_for }
 import ./speaker
-
-// After a longer gap between frames, the call slows down and doesn't jump.
-const longest_frame_seconds = 0.1
+import ./tape
 
 // `lamp` is what the sign over the dials says.
 pub table Phase | lamp: Str {
@@ -27,9 +22,6 @@ pub var program = Program.line(0)
 pub var broadcast = Broadcast(callers[0].house)
 pub var phase = Phase.waiting
 
-// The broadcast as it stood at each tick.
-pub var tape = List<Broadcast>()
-
 pub live is_overnight = @program is :show(_)
 pub live bill = @program.bill()
 pub live call_index = @broadcast.call_index()
@@ -40,12 +32,6 @@ pub live has_begun = @broadcast.tick > 0
 pub live is_dark = @is_overnight and @phase is :waiting | :on_air | :paused
 pub live has_next_call = @is_overnight and @broadcast.has_next_call()
 pub live can_ring_back = @is_overnight and @broadcast.can_ring_back()
-
-live logbook = storage.slot("logbook", Logbook {})
-pub live bests = @logbook.value.by_caller
-
-live saved_scores = storage.slot("scorebook", Scorebook())
-pub live scorebook = @saved_scores.value
 
 pub fn choose(chosen: Program) {
   @program = chosen
@@ -60,7 +46,7 @@ pub fn start_over() {
 }
 
 pub fn take_call() {
-  if not @has_begun { @tape = [@broadcast] }
+  if not @has_begun { tape.start_with(@broadcast) }
   @phase = :on_air
   speaker.wake()
   speaker.send(:new_call)
@@ -107,12 +93,12 @@ pub fn begin_replay() {
 }
 
 pub fn wind_to(tick: Int) {
-  if @phase == :replaying { @broadcast = @tape[tick.clamp(0, @tape.size - 1)] }
+  if @phase == :replaying { @broadcast = tape.at(tick) }
 }
 
 pub fn end_replay() {
   if @phase != :replaying { return }
-  wind_to(@tape.size - 1)
+  wind_to(tape.last_tick)
   speaker.send(:stop)
   @phase = :ended
 }
@@ -123,18 +109,8 @@ live is_running = @phase is :on_air | :ended and @caller.speech_in(@call) is not
 task run_call {
   run while @is_running
 
-  var last_frame = await Window.next_frame(), owed = 0.0
-  loop {
-    now = await Window.next_frame()
-    owed += min((now - last_frame) / 1000.0, longest_frame_seconds)
-    last_frame = now
-
-    // Rounding to the nearest tick gives one to a frame at 60 Hz, even if the frames jitter.
-    while owed > tick_seconds / 2.0 and @is_running {
-      owed -= tick_seconds
-      play_tick()
-    }
-  }
+  // The last words may end partway through a frame's ticks.
+  await frames.on_each_tick(() => if @is_running { play_tick() })
 }
 
 fn play_tick() {
@@ -145,24 +121,15 @@ fn play_tick() {
 
 fn advance() {
   @broadcast.step(@caller.house, controls.steering_for(@call.body))
-  @tape.push(@broadcast)
+  tape.add(@broadcast)
 }
 
 fn wrap_up() {
   @phase = :ended
-  if @program is :show(played) { record_score(played) } else { record_stars() }
-}
-
-fn record_score(played: ShowNumber) {
-  score = @broadcast.score()
-  @saved_scores.change(it => it.record(played, score))
-}
-
-fn record_stars() {
-  stars = @caller.stars_for(@call).size
-  if stars == 0 { return }
-  (name, latest) = (@caller.name, Best { stars, ticks: @call.ticks_taken() })
-  @logbook.change(it => it.add(name, latest))
+  match @program {
+    :line(_) => records.save_stars(@caller, @call)
+    :show(number) => records.save_score(number, @broadcast.score())
+  }
 }
 
 // A key that's let go in another window is never reported.

@@ -8,6 +8,7 @@ import ./sound/cue { Cue, cue_for }
 import ./sound/synth { record }
 import ./sound/wav
 import ./speaker
+import ./tape
 
 pub const bars = 150
 
@@ -25,7 +26,6 @@ var jumps = 0
 var playing_from: (Int, F64)? = none
 
 live is_open = game.phase == :replaying
-pub live last_tick = game.tape.size - 1
 
 pub fn open() {
   @recording = none
@@ -40,7 +40,7 @@ pub fn play_or_pause() {
 }
 
 fn play() {
-  if game.broadcast.tick == @last_tick { game.wind_to(0) }
+  if game.broadcast.tick == tape.last_tick { game.wind_to(0) }
   @is_rolling = true
   speaker.wake()
 }
@@ -72,7 +72,7 @@ pub action save() {
 task make_recording {
   run while @is_open
 
-  tries = List.filled_by(game.tape[@last_tick].try_index() + 1, try_index => try_index)
+  tries = List.filled_by(tape.at(tape.last_tick).try_index() + 1, try_index => try_index)
   var samples = List<F32>()
   for part in await all_of(tries, it => await record_try(it)) { samples.extend(part) }
   @levels = (await worker.run(() => levels_in(samples))) else levels_in(samples)
@@ -83,9 +83,9 @@ task make_recording {
 // Each try is recorded from silence, as it began live, so they can all be recorded at once.
 fn record_try(try_index: Int) -> List<F32> {
   var cues = List<Cue>()
-  for broadcast in game.tape[1..] {
-    if broadcast.try_index() == try_index {
-      cues.push(cue_for(game.bill[broadcast.call_index()], broadcast.call))
+  for moment in tape.moments[1..] {
+    if moment.try_index() == try_index {
+      cues.push(cue_for(game.bill[moment.call_index()], moment.call))
     }
   }
 
@@ -108,7 +108,7 @@ task roll {
   started = await Window.next_frame()
   @playing_from = (first_tick, started)
   speaker.send(:play_tape(first_tick))
-  while game.broadcast.tick < @last_tick { catch_up(await Window.next_frame()) }
+  while game.broadcast.tick < tape.last_tick { catch_up(await Window.next_frame()) }
   pause()
 }
 

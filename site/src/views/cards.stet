@@ -3,6 +3,7 @@ import icons { Icon }
 import ../booking
 import ../controls
 import ../game
+import ../records
 import ../replay
 import ../rules/call { Outcome }
 import ../rules/caller { Star }
@@ -103,7 +104,7 @@ pub view ShowResultCard(number: ShowNumber, outcome: Outcome) {
         </button>
       </footer>
     } else {
-      if game.scorebook.best_for(number) is some(best) {
+      if records.scorebook.best_for(number) is some(best) {
         <p class="remark">"Your best in show {number} is {best.in_words()}."</p>
       }
       <footer>

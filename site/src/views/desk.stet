@@ -2,6 +2,7 @@
 import icons { Icon }
 import ../booking
 import ../game
+import ../records
 import ../rules/call { Call }
 import ../rules/caller { Caller }
 import ../rules/show_size { calls_in_show }
@@ -59,7 +60,7 @@ pub view Introduction(caller: Caller) {
   </form>
   if @is_listing {
     <PastShows
-      entries={game.scorebook.entries}
+      entries={records.scorebook.entries}
       on.choose={
         @is_listing = false
         booking.offer(value)

@@ -6,6 +6,7 @@ import ../booking
 import ../callers/lineup { callers }
 import ../controls
 import ../game
+import ../records
 import ../rules/ticks { clock }
 
 // All the overnight shows share one tab.
@@ -56,7 +57,7 @@ view LineLabel(line: Int) {
 
   <div class="name">{name}</div>
   <div class="best">
-    if game.bests.get(name) is some(best) {
+    if records.bests.get(name) is some(best) {
       <span role="img" aria-label={best.stars.with_noun("star", "stars")}>
         {"★".repeat(best.stars)}
       </span>

@@ -4,6 +4,7 @@ import ../game
 import ../replay { bars }
 import ../rules/ticks { clock, ticks_a_second }
 import ../sound/synth { loudest }
+import ../tape
 
 pub view TapePlayer() {
   <section aria-label="Replay">
@@ -23,14 +24,14 @@ pub view TapePlayer() {
       }
       <div
         class="to-come"
-        style.left="{F64(game.broadcast.tick) * 100.0 / F64(replay.last_tick)}%"
+        style.left="{F64(game.broadcast.tick) * 100.0 / F64(tape.last_tick)}%"
       ></div>
       <input
         type="range"
         aria-label="Position"
         aria-valuetext={clock(game.broadcast.tick)}
         min="0"
-        max={replay.last_tick}
+        max={tape.last_tick}
         value={game.broadcast.tick}
         on.input={replay.jump_to(value)}
         on.keydown={wind(event)}
@@ -65,12 +66,12 @@ fn wind(event: KeyEvent) {
 view Waveform() {
   live outline = outline_of(replay.levels)
   live switched_at =
-    game.tape.filter(it => it.call.switches.off_at.has(it.call.tick)).map(it => it.tick)
+    tape.moments.filter(it => it.call.switches.off_at.has(it.call.tick)).map(it => it.tick)
 
   <svg viewBox="0 -1 {bars} 2" preserveAspectRatio="none" aria-hidden="true">
     <path class="waveform" d={@outline}/>
     for index, tick in @switched_at key index {
-      <path class="switched" d="M {F64(tick * bars) / F64(replay.last_tick)} -1 v2"/>
+      <path class="switched" d="M {F64(tick * bars) / F64(tape.last_tick)} -1 v2"/>
     }
   </svg>
 }
