@@ -1,8 +1,8 @@
 import icons { Icon }
 import widgets/tabs
 import ./commands
-import ./controls
 import ./game
+import ./keys
 import ./speaker
 import ./views/cards { PauseCard, ResultCard, ShowResultCard }
 import ./views/desk { Caption, Introduction }
@@ -15,11 +15,7 @@ import ./views/tape_player { TapePlayer }
 with speaker.Cable = speaker.ToAudioThread {}
 
 view Page() {
-  <div
-    class="studio dark"
-    on.keydown={commands.press_key(event)}
-    on.keyup={controls.release_key(event.code)}
-  >
+  <div class="studio dark" on.keydown={keys.press(event)} on.keyup={keys.release(event)}>
     <Masthead/>
     if commands.is_help_open { <Help/> }
     if speaker.is_unavailable {
@@ -46,14 +42,7 @@ view Page() {
 }
 
 view Scene() {
-  // If the switchboard kept the focus, it would take the arrow keys for itself.
-  task take_focus {
-    run while game.phase == :on_air
-
-    Window.focus("scene")
-  }
-
-  <div id="scene" class="scene" tabindex="-1" on.keydown={controls.keep_from_scrolling(event)}>
+  <div id="scene" class="scene" tabindex="-1">
     <Stage caller={game.caller} call={game.call} is_dark={game.is_dark}/>
     if game.phase == :paused { <PauseCard/> }
   </div>

@@ -14,17 +14,9 @@ const easing_distance = 40.0
 type Aim = toward(Vector) | drag(from: Vector, to: Vector)
 data Press { pointer: Int, aim: Aim }
 
-var held_keys = Set<Text>()
+// The way that each key which is down pushes, by its code.
+var held_keys = Map<Text, Side>()
 var press: Press? = none
-
-// These are physical keys, so they're in the same places on any keyboard, with or without Shift.
-table side_for(code: Str) -> Side? {
-  "ArrowUp" or "KeyW"    => :north
-  "ArrowRight" or "KeyD" => :east
-  "ArrowDown" or "KeyS"  => :south
-  "ArrowLeft" or "KeyA"  => :west
-  else                   => none
-}
 
 pub fn steering_for(body: Body) -> Vector {
   match @press?.aim {
@@ -38,23 +30,14 @@ pub fn steering_for(body: Body) -> Vector {
 fn along_keys() -> Vector {
   var total = Vector {}
   for side in Side.all {
-    if @held_keys.any(code => side_for(code) == side) { total += point(side.x, side.y) }
+    if @held_keys.any((_, way) => way == side) { total += point(side.x, side.y) }
   }
 
   total
 }
 
-pub fn is_for_steering(event: KeyEvent) -> Bool {
-  side_for(event.code) is not none and not (event.ctrl or event.alt or event.meta)
-}
-
-// A player may still be steering while a card has the focus, and that mustn't scroll the page.
-pub fn keep_from_scrolling(event: KeyEvent) {
-  if is_for_steering(event) { event.prevent_default() }
-}
-
-pub fn hold_key(code: Str) { @held_keys.add(code) }
-pub fn release_key(code: Str) { @held_keys.swap_remove(code) }
+pub fn hold_key(code: Str, side: Side) { @held_keys[code] = side }
+pub fn release_key(code: Str) { _ = @held_keys.swap_remove(code) }
 
 pub fn press_pointer(event: PointerEvent) {
   if event.button != 0 or @press is not none { return }
@@ -79,7 +62,7 @@ pub fn release_pointer(event: PointerEvent) {
 }
 
 pub fn release_all() {
-  @held_keys = Set<Text>()
+  @held_keys = Map<Text, Side>()
   @press = none
 }
 

@@ -1,7 +1,6 @@
 // The cards for a call that's paused, and for one that has ended.
 import icons { Icon }
 import ../booking
-import ../controls
 import ../game
 import ../records
 import ../replay
@@ -38,11 +37,7 @@ pub view ResultCard(outcome: Outcome) {
   has_next = outcome == :cleared and game.program.next_line() is not none
   radios = game.caller.house.radios.size
 
-  <section
-    class="notice result"
-    aria-label="Result"
-    on.keydown={controls.keep_from_scrolling(event)}
-  >
+  <section id="result" class="notice result" aria-label="Result">
     <h2>{headline(outcome)}</h2>
     <p role="status">
       "{game.call.switches.off_count} of {radios} radios off in {clock(game.call.ticks_taken())}"
@@ -84,11 +79,7 @@ pub view ResultCard(outcome: Outcome) {
 pub view ShowResultCard(number: ShowNumber, outcome: Outcome) {
   score = game.broadcast.score()
 
-  <section
-    class="notice result"
-    aria-label="Result"
-    on.keydown={controls.keep_from_scrolling(event)}
-  >
+  <section id="result" class="notice result" aria-label="Result">
     <h2>
       if score.is_won { "Quiet till morning" } else { {headline(outcome)} }
     </h2>

@@ -1,6 +1,7 @@
 import widgets/dialog
 import widgets/shortcuts
 import ../commands
+import ../keys
 
 pub view Help() {
   <dialog.Dialog aria-label="Help" on.close={commands.close_help()}>
@@ -28,7 +29,7 @@ pub view Help() {
         "The host's four seconds are for the whole show, and a call without a howl gives one back. "
         "Once in a show, if he hangs up, you can ring her back and try that house again, with two seconds of his patience. Each radio only scores once."
       </p>
-      <shortcuts.Sheet commands={commands.all}/>
+      <shortcuts.Sheet commands={keys.all_shortcuts}/>
       <button class="primary" on.click={commands.close_help()}>"Got it"</button>
     </div>
   </dialog.Dialog>

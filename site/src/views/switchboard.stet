@@ -1,11 +1,10 @@
 // A tab for each caller, with the best that she has done, and one for the overnight show.
 import browser
-import widgets/list_keys
 import widgets/tabs
 import ../booking
 import ../callers/lineup { callers }
-import ../controls
 import ../game
+import ../keys
 import ../records
 import ../rules/ticks { clock }
 
@@ -27,7 +26,7 @@ pub view Switchboard() {
       :overnight => booking.offer_today()
     }}
     on.mousedown={if game.phase == :on_air { event.prevent_default() }}
-    on.mount={element.on_keydown(event => keep_line(event), capture: true)}
+    on.mount={element.on_keydown(event => keys.press_on_switchboard(event), capture: true)}
   >
     view label(tab) {
       if tab is :line(line) {
@@ -38,18 +37,6 @@ pub view Switchboard() {
       }
     }
   </tabs.Tabs>
-}
-
-// On the air, no key changes the line. The tabs answer a key before any handler of ours, so this
-// catches it on its way to them, and then has to see to the steering itself.
-fn keep_line(event: KeyboardEvent) {
-  if game.phase != :on_air { return }
-  if event.key is "Enter" | " " { event.prevent_default() }
-  if list_keys.move_for(event.key, :row) is none { return }
-  event.stop_propagation()
-  if event.ctrl_key or event.alt_key or event.meta_key { return }
-  event.prevent_default()
-  controls.hold_key(event.code)
 }
 
 view LineLabel(line: Int) {

@@ -2,7 +2,7 @@
 import icons { Icon }
 import ../game
 import ../replay { bars }
-import ../rules/ticks { clock, ticks_a_second }
+import ../rules/ticks { clock }
 import ../sound/synth { loudest }
 import ../tape
 
@@ -27,6 +27,7 @@ pub view TapePlayer() {
         style.left="{F64(game.broadcast.tick) * 100.0 / F64(tape.last_tick)}%"
       ></div>
       <input
+        id="position"
         type="range"
         aria-label="Position"
         aria-valuetext={clock(game.broadcast.tick)}
@@ -34,7 +35,6 @@ pub view TapePlayer() {
         max={tape.last_tick}
         value={game.broadcast.tick}
         on.input={replay.jump_to(value)}
-        on.keydown={wind(event)}
       />
     </div>
     <button
@@ -46,20 +46,6 @@ pub view TapePlayer() {
     </button>
     <button on.click={game.end_replay()}>"Done"</button>
   </section>
-}
-
-table seconds_for(key: Str) -> Int? {
-  "ArrowLeft" or "ArrowDown" => -1
-  "ArrowRight" or "ArrowUp"  => 1
-  else                       => none
-}
-
-// The slider's own step is one tick, which suits dragging but not the arrows.
-fn wind(event: KeyEvent) {
-  if event.ctrl or event.alt or event.meta { return }
-  seconds = seconds_for(event.key) else return
-  event.prevent_default()
-  replay.jump_to(game.broadcast.tick + seconds * ticks_a_second)
 }
 
 // A green line marks where each radio went off.
