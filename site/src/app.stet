@@ -4,7 +4,7 @@ import ./commands
 import ./game
 import ./keys
 import ./speaker
-import ./views/cards { PauseCard, ResultCard, ShowResultCard }
+import ./views/cards { PauseCard, ResultCard }
 import ./views/desk { Caption, Introduction }
 import ./views/dials { Dials, ShowDials }
 import ./views/help { Help }
@@ -56,10 +56,7 @@ view Desk() {
       <Caption caller={game.caller} call={game.call}/>
     }
     if game.phase == :ended and game.call.ending is some(ending) {
-      match game.program {
-        :line(_) => <ResultCard outcome={ending.outcome}/>
-        :show(number) => <ShowResultCard number={number} outcome={ending.outcome}/>
-      }
+      <ResultCard outcome={ending.outcome}/>
     }
     if game.phase == :replaying { <TapePlayer/> }
     if game.phase == :on_air {

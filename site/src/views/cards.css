@@ -52,8 +52,8 @@ footer { display: flex; flex-wrap: wrap; justify-content: center; gap: 0.5rem; m
   .result li :global(svg) { width: 1.2rem; height: 1.2rem; }
   .result button { flex-grow: 1; }
 
-  /* Four choices have to fit in the room of three. */
-  .result footer:has(> :nth-child(4)) { gap: 0.3rem; }
-  .result footer:has(> :nth-child(4)) button { padding-inline: 0.35rem; }
-  .result footer:has(> :nth-child(4)) :global(svg) { display: none; }
+  /* A ring back is a fourth choice, which has to fit in the room of three. */
+  .offers-ring-back footer { gap: 0.3rem; }
+  .offers-ring-back footer button { padding-inline: 0.35rem; }
+  .offers-ring-back footer :global(svg) { display: none; }
 }
