@@ -1,92 +1,31 @@
-// A robot for the overnight show. It knows where the switches are, and heads for the nearest at 300
-// cm a second. Its two styles differ only in that one also shelters.
+// A robot for the overnight show. A drawn house has its radios in no useful order, so unlike
+// callers/robot.tests, this heads for the nearest switch. Its two styles differ only in that one
+// also shelters.
 import ../rules/call { Call, Outcome }
-import ../rules/door { doorstops }
 import ../rules/echo { listen }
 import ../rules/geometry { Vector, point }
 import ../rules/house { House }
 import ../rules/broadcast { Broadcast }
 import ../rules/show_number { ShowNumber }
 import ../rules/torch { is_in_torchlight }
+import ../wayfinding { Way, cruising_speed, ways_in }
 import ./bill { callers_for }
-
-const cruising_speed = 300.0
-const spacing = 20.0
-const columns = 76
-const cells = columns * 48
-const out_of_reach = 1_000_000
-
-// Each neighbor of a cell, and how many centimeters away it is.
-const moves = [
-  (1, 20),
-  (-1, 20),
-  (columns, 20),
-  (-columns, 20),
-  (columns + 1, 28),
-  (columns - 1, 28),
-  (1 - columns, 28),
-  (-1 - columns, 28),
-]
-
-fn cell_at(spot: Vector) -> Int {
-  ((spot.y / spacing).round() * F64(columns) + (spot.x / spacing).round()).to_int_clamped()
-}
-
-fn center_of(cell: Int) -> Vector { point(F64(cell % columns), F64(cell / columns)) * spacing }
-
-// How much it minds crossing each cell, or none if she doesn't fit. It keeps off the doorstops.
-fn tolls_in(house: House) -> List<Int?> {
-  obstacles = house.obstacles().map(it => it.grown(38.0))
-  stops = house.doorways.flat_map(doorstops)
-  List.filled_by(cells, cell => {
-    spot = center_of(cell)
-    if obstacles.any(it => it.has(spot)) { return none }
-    if stops.any(it => it.grown(15.0).has(spot)) { return some(100) }
-    some(if stops.any(it => it.grown(45.0).has(spot)) { 5 } else { 1 })
-  })
-}
-
-fn distances_to(goal: Vector, tolls: [Int?]) -> List<Int> {
-  var distances = List.filled(cells, out_of_reach), queue = Deque<Int>()
-  distances[cell_at(goal)] = 0
-  queue.push_back(cell_at(goal))
-  while queue.pop_front() is some(cell) {
-    for (offset, length) in moves {
-      distance = distances[cell] + length * (tolls[cell + offset] else continue)
-      if distance >= distances[cell + offset] { continue }
-      distances[cell + offset] = distance
-      queue.push_back(cell + offset)
-    }
-  }
-
-  distances
-}
-
-fn downhill(cell: Int, distances: [Int]) -> Int {
-  var best = cell
-  for (offset, _) in moves {
-    if distances[cell + offset] < distances[best] { best = cell + offset }
-  }
-
-  best
-}
 
 pub type Style = rushes | shelters
 
-// It has a map of distances for each switch. It chose its `goal` at the tick `chosen_at`, and may
+// It has a way to each switch. It chose its `goal` at the tick `chosen_at`, and may
 // go by way of a `shelter`.
 pub type Player {
   style: Style,
   house: House,
-  maps: List<List<Int>>,
+  ways: List<Way>,
   goal: Int? = none,
   chosen_at: Int = 0,
   shelter: Vector? = none,
 }
 
 pub fn Player.new(style: Style, house: House, goal: Int? = none) -> Player {
-  tolls = tolls_in(house)
-  Player { style, house, goal, maps: house.radios.map(set => distances_to(set.switch, tolls)) }
+  Player { style, house, goal, ways: ways_in(house) }
 }
 
 pub fn Player.steering(edit self, call: Call) -> Vector {
@@ -112,21 +51,17 @@ fn Player.wanted_velocity(self, call: Call) -> Vector {
   if @style == :shelters and is_dying_down(call) { return Vector {} }
 
   // It looks less far ahead when it's slow, or it would stay pressed against a corner.
-  var ahead = cell_at(position)
-  for _ in 0..(if call.body.velocity.length() < 100.0 { 1 } else { 4 }) {
-    ahead = downhill(ahead, @maps[@goal else return Vector {}])
-  }
-
-  (center_of(ahead) - position).with_length(cruising_speed)
+  steps_ahead = if call.body.velocity.length() < 100.0 { 1 } else { 4 }
+  @ways[@goal else return Vector {}].velocity_at(position, steps_ahead)
 }
 
 fn Player.nearest_switch(self, call: Call) -> Int? {
-  playing = List.filled_by(@maps.size, radio => radio).filter(radio => call.switches.is_on(radio))
+  playing = List.filled_by(@ways.size, radio => radio).filter(radio => call.switches.is_on(radio))
   playing.min_by(radio => @distance_to(radio, call))
 }
 
 fn Player.distance_to(self, radio: Int, call: Call) -> Int {
-  @maps[radio][downhill(cell_at(call.body.position), @maps[radio])]
+  @ways[radio].length_from(call.body.position)
 }
 
 // She's in the quiet, and the needle is well above where it would settle there.
