@@ -96,7 +96,7 @@ fn Night.hold_keys(edit self, push: Vector) {
   @push = push
 }
 
-fn nearest_keys(steering: Vector) -> Vector {
+pub fn nearest_keys(steering: Vector) -> Vector {
   least = max(25.0, 0.4 * steering.length())
   point(sign_beyond(least, steering.x), sign_beyond(least, steering.y))
 }

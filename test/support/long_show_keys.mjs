@@ -1,6 +1,13 @@
 // The keys that win show 317 with only a few seconds of each call to spare. They're the sheltering
 // robot's, made to wait before each last switch. Each digit lasts a tenth of a second, and is a
 // place in a square of nine: 0 is up and left, 4 is no key, and 8 is down and right.
+//
+// If the houses, the sliding or the robot change, print the digits again with
+//
+//     stet eval site/src/long_show.tests -v 'keys_for(317)[each(0..5)]'
+//
+// and paste them here. `repeat` only keeps the long runs short. Then check that `lostTry` still
+// loses, and bring the figures in longest_show.mjs up to date.
 export const number = 317;
 export const calls = [
   "0103336347047033344344344355555557766636675677144444444444444444444443000034664304611204" +
