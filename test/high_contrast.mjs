@@ -40,7 +40,7 @@ function holdHalfway() {
   }).observe(bar, { attributes: true });
 }
 
-await withPage(async ({ send, run, until, click, sendKey }) => {
+await withPage(async ({ send, run, until, click, loseDorisCall }) => {
   // In each theme and layout, every meter has to show its whole length, and be filled as far as it
   // tells a screen reader. This returns how full each one looked.
   const checkMeters = async (count) => {
@@ -71,15 +71,13 @@ await withPage(async ({ send, run, until, click, sendKey }) => {
 
   await run(`(${holdHalfway})()`);
   await click("Take the call");
-  await sendKey("rawKeyDown", "ArrowUp", 38);
-  await until(`document.body.textContent.includes("Doris is on hold")`);
-  const [halfway, kitchen, ...others] = await checkMeters(4);
-  assert(Math.abs(halfway - 50) < 5, "half should be left after two seconds of howl");
-  assert(kitchen > Math.max(...others), "the Kitchen radio should be seen to be the loudest");
-
-  await click("Back on the air");
-  await until(`document.body.textContent.includes("The host hung up")`);
-  await sendKey("keyUp", "ArrowUp", 38);
+  await loseDorisCall(async () => {
+    await until(`document.body.textContent.includes("Doris is on hold")`);
+    const [halfway, kitchen, ...others] = await checkMeters(4);
+    assert(Math.abs(halfway - 50) < 5, "half should be left after two seconds of howl");
+    assert(kitchen > Math.max(...others), "the Kitchen radio should be seen to be the loudest");
+    await click("Back on the air");
+  });
   const [atLast] = await checkMeters(4);
   assert(atLast < 5, "none should be left at the hang-up");
 

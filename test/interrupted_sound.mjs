@@ -19,7 +19,7 @@ function actLikePhone() {
 
 const warning = `document.querySelector(".alert")?.textContent`;
 
-await withPage(async ({ run, until, click, sendKey }) => {
+await withPage(async ({ run, until, click, sendKey, loseDorisCall }) => {
   // The meter's first few blocks may be from before.
   const isHeard = "peaks.slice(3).some(peak => peak > 0)";
   const untilHeard = async () => {
@@ -48,9 +48,7 @@ await withPage(async ({ run, until, click, sendKey }) => {
     await checkRecovery(label, "Hold", "Back on the air");
   }
 
-  await sendKey("rawKeyDown", "ArrowUp", 38);
-  await until(`document.body.textContent.includes("The host hung up")`);
-  await sendKey("keyUp", "ArrowUp", 38);
+  await loseDorisCall();
   await checkRecovery("Hear the broadcast", "Pause", "Play");
   await click("Pause");
   await checkRecovery("Play", "Pause", "Play");

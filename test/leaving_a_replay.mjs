@@ -24,7 +24,7 @@ function watch() {
   document.addEventListener("freeze", () => (window.stoppedAt = performance.now()));
 }
 
-await withPage(async ({ send, run, until, click, sendKey }) => {
+await withPage(async ({ send, run, until, click, loseDorisCall }) => {
   const hide = () => send("Target.createTarget", { url: "about:blank" });
   const show = async () => {
     await send("Page.bringToFront");
@@ -64,9 +64,7 @@ await withPage(async ({ send, run, until, click, sendKey }) => {
 
   await run(`(${watch})()`);
   await click("Take the call");
-  await sendKey("rawKeyDown", "ArrowUp", 38);
-  await until(`document.body.textContent.includes("The host hung up")`);
-  await sendKey("keyUp", "ArrowUp", 38);
+  await loseDorisCall();
 
   await click("Hear the broadcast");
   await until(`${position} > 0`);

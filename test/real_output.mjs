@@ -7,7 +7,7 @@ import { button, withPage } from "./support/page.mjs";
 
 const ceiling = Math.fround(0.3);
 
-await withPage(async ({ run, until, click, sendKey }) => {
+await withPage(async ({ run, until, click, sendKey, loseDorisCall }) => {
   const pressOnVolume = async (key, keyCode) => {
     await run(`document.querySelector("[aria-label=Volume]").focus()`);
     await sendKey("rawKeyDown", key, keyCode);
@@ -23,11 +23,7 @@ await withPage(async ({ run, until, click, sendKey }) => {
 
   await pressOnVolume("End", 35);
   await click("Take the call");
-
-  // Going straight up pins her beside the kitchen radio, and misses its switch.
-  await sendKey("rawKeyDown", "ArrowUp", 38);
-  await until(`document.body.textContent.includes("The host hung up")`);
-  await sendKey("keyUp", "ArrowUp", 38);
+  await loseDorisCall();
   await checkPeak("live call");
   const [left, right] = await run("energy");
   assert(left > 1.5 * right, "the howl should come from her left, where the radio is");

@@ -47,10 +47,19 @@ export function withPage(steps) {
     const sendKey = (type, key, keyCode, code = key) =>
       send("Input.dispatchKeyEvent", { type, key, code, windowsVirtualKeyCode: keyCode });
 
+    // Going straight up pins her beside the kitchen radio, and misses its switch. Her call has to be
+    // on the air, and `meanwhile` runs with the key held.
+    const loseDorisCall = async (meanwhile) => {
+      await sendKey("rawKeyDown", "ArrowUp", 38);
+      await meanwhile?.();
+      await until(`document.body.textContent.includes("The host hung up")`);
+      await sendKey("keyUp", "ArrowUp", 38);
+    };
+
     await send("Page.enable");
     await send("Page.addScriptToEvaluateOnNewDocument", { source: `(${tapLoudspeaker})()` });
     await send("Page.navigate", { url });
     await until(`!!${button("Take the call")}`);
-    await steps({ send, run, until, click, sendKey });
+    await steps({ send, run, until, click, sendKey, loseDorisCall });
   });
 }
