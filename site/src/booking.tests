@@ -1,8 +1,8 @@
 import clock { FakeClock }
-import test_tabs { BrowserTab, becomes_true, css, open_blank_tab, role, wait }
+import test_tabs { BrowserTab, css, open_blank_tab, role, wait }
 import ./night { Night }
 import ./overnight/bill { callers_for }
-import ./playing { booked, her_position, open_replay, overnight_tab }
+import ./playing { booked, her_position, open_replay, overnight_tab, saved_file }
 
 // It's two in the morning on 8 January 2027, in UTC.
 with test_tabs, Clock = FakeClock { ms: 1_799_373_600_000 }
@@ -83,7 +83,5 @@ test "a number that's spoiled keeps its house, and spaces and zeros round one ar
   var night = Night.on(tab, callers_for(7).map(caller => caller.house))
   night.lose_call()
   open_replay(tab)
-  tab.click("Save")
-  expect becomes_true(1s, () => tab.downloads().size == 1)
-  expect tab.downloads()[0].name == "Overnight show 7.wav"
+  expect saved_file(tab).name == "Overnight show 7.wav"
 }

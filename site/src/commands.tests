@@ -1,7 +1,6 @@
 import test_tabs { BrowserTab, css, role, wait }
 import ./game { Phase }
-import ./playing { booked, her_position, lose_call, on_air, page_in }
-import ./rules/geometry { point }
+import ./playing { Arrow, booked, doris_start, her_position, lose_call, on_air, page_in }
 
 with test_tabs
 
@@ -17,7 +16,7 @@ test "P holds the call and lets it go on, and R starts it over" {
   tab.press("p")
   expect tab.texts(css(".lamp")) == ["On air"] and her_position(tab).y < 740.0
   tab.press("r")
-  expect her_position(tab) == point(400.0, 740.0)
+  expect her_position(tab) == doris_start
 }
 
 test "on the first screen, R and P do nothing" {
@@ -37,7 +36,7 @@ test "an arrow doesn't steer with Ctrl, Alt or Meta" {
     wait(300ms)
     tab.key_up("right")
     tab.key_up(modifier)
-    expect tab.texts(css(".lamp")) == ["On air"] and her_position(tab) == point(400.0, 740.0)
+    expect tab.texts(css(".lamp")) == ["On air"] and her_position(tab) == doris_start
   }
 }
 
@@ -98,7 +97,7 @@ test "on the air, the arrows steer and do nothing else, whatever was clicked las
       wait(300ms)
       tab.key_up(key)
       expect tab.texts(css(".lamp")) == ["On air"] and tab.value("Volume") == volume
-      expect her_position(tab).distance_to(point(400.0, 740.0)) > 5.0
+      expect her_position(tab).distance_to(doris_start) > 5.0
     }
   }
 }
@@ -138,16 +137,14 @@ test "on the air, each arrow steers her until it's let go, wherever the focus is
   set_time_limit(300s)
   tab = on_air()
   for control in controls_on(tab) {
-    for (key, x, y) in [
-      ("left", -1.0, 0.0), ("right", 1.0, 0.0), ("up", 0.0, -1.0), ("down", 0.0, 1.0),
-    ] {
+    for arrow in Arrow.all {
       tab.press("r")
       tab.focus(control)
-      tab.key_down(key)
+      tab.key_down(arrow.name)
       wait(300ms)
-      tab.key_up(key)
-      moved = her_position(tab) - point(400.0, 740.0)
-      expect moved.with_length(1.0).distance_to(point(x, y)) < 1e-6
+      tab.key_up(arrow.name)
+      moved = her_position(tab) - doris_start
+      expect moved.with_length(1.0).distance_to(arrow.way) < 1e-6
     }
   }
 }

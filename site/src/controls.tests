@@ -1,27 +1,16 @@
 import random
 import test_tabs { wait }
-import ./playing { her_position, on_air, page_in, plan }
+import ./playing { Arrow, doris_start, her_position, on_air, page_in, plan }
 
 with test_tabs
 
-const start = point(400.0, 740.0)
-
 test "each key pushes her its own way" {
   set_time_limit(120s)
-  (key, x, y) = each(
-    ("up", 0.0, -1.0),
-    ("w", 0.0, -1.0),
-    ("down", 0.0, 1.0),
-    ("s", 0.0, 1.0),
-    ("left", -1.0, 0.0),
-    ("a", -1.0, 0.0),
-    ("right", 1.0, 0.0),
-    ("d", 1.0, 0.0),
-  )
+  arrow = Arrow.all[each(0..Arrow.all.size)]
   tab = on_air()
-  tab.key_down(key)
+  tab.key_down(each(arrow.name, arrow.letter))
   wait(400ms)
-  expect (her_position(tab) - start).with_length(1.0).distance_to(point(x, y)) < 1e-6
+  expect (her_position(tab) - doris_start).with_length(1.0).distance_to(arrow.way) < 1e-6
 }
 
 test "she slides on after the key is let go" {
@@ -38,7 +27,7 @@ test "she comes to rest where the mouse is held, and ignores one that only hover
   tab = on_air()
   tab.point_at(plan, 480.0, 590.0)
   wait(500ms)
-  expect her_position(tab) == start
+  expect her_position(tab) == doris_start
   tab.pointer_down()
   wait(3s)
   expect her_position(tab).distance_to(point(480.0, 590.0)) < 5.0
@@ -51,7 +40,7 @@ test "a finger drags like a joystick, and a second one doesn't take over" {
   tab.finger_down(plan, 100.0, 800.0, finger: 2)
   tab.finger_up(finger: 2)
   wait(1s)
-  expect her_position(tab).x == start.x and her_position(tab).y < start.y - 120.0
+  expect her_position(tab).x == doris_start.x and her_position(tab).y < doris_start.y - 120.0
 }
 
 test "a touch that's interrupted stops pushing" {
@@ -60,7 +49,7 @@ test "a touch that's interrupted stops pushing" {
   tab.finger_move(plan, 1200.0, 400.0)
   tab.cancel_touch()
   wait(1s)
-  expect her_position(tab).y > start.y - 100.0
+  expect her_position(tab).y > doris_start.y - 100.0
 }
 
 test "leaving the tab puts her on hold, and lets go of the keys" {
@@ -71,7 +60,7 @@ test "leaving the tab puts her on hold, and lets go of the keys" {
   tab.show()
   tab.click("Back on the air")
   wait(1s)
-  expect her_position(tab) == start
+  expect her_position(tab) == doris_start
 }
 
 test "a key that's pressed while she's on hold pushes her as soon as she's back" {
@@ -80,14 +69,14 @@ test "a key that's pressed while she's on hold pushes her as soon as she's back"
   tab.key_down("up")
   tab.press("p")
   wait(500ms)
-  expect her_position(tab).y < start.y - 30.0
+  expect her_position(tab).y < doris_start.y - 30.0
 }
 
 test "two keys for the same way push no harder than one" {
   tab = on_air()
   for key in ["a", "left", "d"] { tab.key_down(key) }
   wait(300ms)
-  expect her_position(tab) == start
+  expect her_position(tab) == doris_start
 }
 
 type Key = up | down | left | right | w | a | s | d
@@ -122,6 +111,6 @@ test "she's pushed the way that the keys which are down point, whenever they wen
 
     if round == 0 { tab.click("Take the call") } else { tab.press("r") }
     wait(300ms)
-    expect (her_position(tab) - start).with_length(1.0).distance_to(push_of(down)) < 1e-6
+    expect (her_position(tab) - doris_start).with_length(1.0).distance_to(push_of(down)) < 1e-6
   }
 }

@@ -2,7 +2,7 @@
 import test_tabs { BrowserTab, css, wait }
 import ./overnight/bill { callers_for }
 import ./overnight/player { Player }
-import ./playing { booked, her_position, numbers_in }
+import ./playing { Arrow, booked, her_position, numbers_in }
 import ./rules/call { Call }
 import ./rules/geometry { Vector, point }
 import ./rules/house { House }
@@ -85,12 +85,10 @@ pub fn Night.pass(edit self, time: Duration) {
 }
 
 fn Night.hold_keys(edit self, push: Vector) {
-  for (key, x, y) in [
-    ("left", -1.0, 0.0), ("right", 1.0, 0.0), ("up", 0.0, -1.0), ("down", 0.0, 1.0),
-  ] {
-    (was_down, is_down) = (@push.dot(point(x, y)) > 0.0, push.dot(point(x, y)) > 0.0)
-    if is_down and not was_down { @tab.key_down(key) }
-    if was_down and not is_down { @tab.key_up(key) }
+  for arrow in Arrow.all {
+    (was_down, is_down) = (@push.dot(arrow.way) > 0.0, push.dot(arrow.way) > 0.0)
+    if is_down and not was_down { @tab.key_down(arrow.name) }
+    if was_down and not is_down { @tab.key_up(arrow.name) }
   }
 
   @push = push

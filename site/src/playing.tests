@@ -1,6 +1,6 @@
 // Steps and questions that the page tests share.
 import json
-import test_tabs { BrowserTab, becomes_true, css, open_tab }
+import test_tabs { BrowserTab, TestFile, becomes_true, css, open_tab }
 import ./game { Phase }
 import ./rules/geometry { Vector, point }
 import ./rules/score { Score }
@@ -8,6 +8,15 @@ import ./rules/scorebook { Scorebook }
 import ./rules/show_number { ShowNumber }
 
 pub const plan = css(".plan [role=img]")
+pub const doris_start = point(400.0, 740.0)
+
+// Each arrow key, with the letter that does the same, and the way that they push.
+pub table Arrow | letter: Str | way: Vector {
+  left | "a" | point(-1.0, 0.0)
+  right | "d" | point(1.0, 0.0)
+  up | "w" | point(0.0, -1.0)
+  down | "s" | point(0.0, 1.0)
+}
 
 fn first_screen() -> BrowserTab {
   tab = open_tab("/")
@@ -104,6 +113,12 @@ pub fn open_replay(tab: BrowserTab) {
 
 pub fn last_tick(tab: BrowserTab) -> Int {
   tab.attribute("Position", "max")?.to_int() else panic("a slider has an end")
+}
+
+pub fn saved_file(tab: BrowserTab) -> TestFile {
+  tab.click("Save")
+  expect becomes_true(1s, () => tab.downloads().size == 1)
+  tab.downloads()[0]
 }
 
 pub fn lose_call(tab: BrowserTab) {

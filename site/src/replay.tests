@@ -1,9 +1,8 @@
-import test_tabs { becomes_true, css, wait }
+import test_tabs { css, wait }
 import ./playing {
-  her_position, last_tick, lead_through, numbers_in, on_air, open_replay, replay_of_a_howl,
-  winning_route,
+  doris_start, her_position, last_tick, lead_through, numbers_in, on_air, open_replay,
+  replay_of_a_howl, saved_file, winning_route,
 }
-import ./rules/geometry { point }
 
 with test_tabs
 
@@ -18,7 +17,7 @@ test "the replay shows the call from the start, and can be paused, wound on and 
 
   // The strip is 150 wide, and the first line is where the kitchen radio's time falls along it.
   line_x = numbers_in(tab.attribute(css(":nth-child(1 of .switched)"), "d") else "")[0]
-  seconds = (tab.attribute("Position", "max")?.to_float() else 0.0) / 60.0
+  seconds = F64(last_tick(tab)) / 60.0
   expect (line_x / 150.0 * seconds).is_near(first_off, 0.1)
   wait(2500ms)
   tab.click("Pause")
@@ -32,7 +31,7 @@ test "the replay shows the call from the start, and can be paused, wound on and 
   tab.type("Position", "{last_tick(tab) - 1}")
   expect tab.texts(css(".caption p")) == ["I think they've heard you, Doris."]
   tab.type("Position", "0")
-  expect her_position(tab) == point(400.0, 740.0)
+  expect her_position(tab) == doris_start
   tab.click("Done")
   expect tab.texts(css(".notice p")) == result and tab.count(css(".earned")) == 3
 }
@@ -86,11 +85,8 @@ test "changing lines during a replay leaves the new call alone" {
 test "the saved file has every tick of the call" {
   set_time_limit(120s)
   tab = replay_of_a_howl()
-  ticks = tab.attribute("Position", "max")?.to_int() else 0
-  tab.click("Save")
-  expect becomes_true(1s, () => tab.downloads().size == 1)
-  file = tab.downloads()[0]
-  expect file.name == "Doris on the air.wav" and file.body.size == 44 + ticks * 400 * 2
+  file = saved_file(tab)
+  expect file.name == "Doris on the air.wav" and file.body.size == 44 + last_tick(tab) * 400 * 2
 }
 
 test "the longest call ends at the news, and can be replayed" {

@@ -1,6 +1,6 @@
 import clock { FakeClock }
 import random
-import test_tabs { BrowserTab, becomes_true, css, open_tab, wait }
+import test_tabs { BrowserTab, css, open_tab, wait }
 import ./game { Phase }
 import ./listening {
   ToTestDeck, falls_silent, first_half_second, heard_on_air, heard_so_far, is_sounding, listen,
@@ -8,7 +8,8 @@ import ./listening {
 }
 import ./night { Night }
 import ./playing {
-  her_position, last_tick, lose_call, on_air, open_replay, page_in, replay_of_a_howl, start_howl,
+  her_position, last_tick, lose_call, on_air, open_replay, page_in, replay_of_a_howl, saved_file,
+  start_howl,
 }
 import ./sound/ear { loudness }
 
@@ -243,14 +244,20 @@ test "nothing is heard while the help is open, whenever it's asked for and whate
   expect falls_silent()
 }
 
+// How many ticks of the tape the try that has just ended takes up. Only Marge's is ever cleared
+// here. Her question and the host's answer take 89 letters of four ticks, and his goodbye 56.
+fn length_of_try(night: Night) -> Int {
+  call = night.broadcast.call
+  letters = if call.ending?.outcome == :cleared { 89 } else { 56 }
+  call.ticks_taken() + letters * 4
+}
+
 test "a show is replayed and saved as one broadcast, without its hold or its wait" {
   set_time_limit(400s)
   var night = Night(9)
   tab = night.tab
   night.clear_house()
-
-  // Marge's question and the host's answer take 89 letters of four ticks.
-  second_call = night.broadcast.call.ticks_taken() + 89 * 4
+  second_call = length_of_try(night)
   wait(8s)
   night.take_next_call()
   night.play_until(call => call.switches.off_count == 1)
@@ -261,10 +268,8 @@ test "a show is replayed and saved as one broadcast, without its hold or its wai
   night.lose_call()
   open_replay(tab)
   live_show = heard_on_air()
-
-  // His goodbye takes 56 letters.
-  ticks = second_call + night.broadcast.call.ticks_taken() + 56 * 4
-  expect tab.attribute("Position", "max") == "{ticks}"
+  ticks = second_call + length_of_try(night)
+  expect last_tick(tab) == ticks
   expect tab.count(css(".switched")) == night.broadcast.score().radios
   for (tick, radios) in [
     (second_call + 30, 5),
@@ -283,9 +288,7 @@ test "a show is replayed and saved as one broadcast, without its hold or its wai
   tab.press("p")
   tab.type("Position", "{held_at}")
   expect her_position(tab) == held_spot
-  tab.click("Save")
-  expect becomes_true(1s, () => tab.downloads().size == 1)
-  file = tab.downloads()[0]
+  file = saved_file(tab)
   expect file.name == "Overnight show 9.wav" and file.body.size == 44 + ticks * 400 * 2
 }
 
@@ -294,14 +297,14 @@ test "both tries of a call are replayed as they sounded, though the broadcast wa
   var night = Night(9)
   tab = night.tab
   night.clear_house()
-  first_try = night.broadcast.call.ticks_taken() + 89 * 4
+  first_try = length_of_try(night)
   wait(8s)
   night.take_next_call()
   night.lose_call()
-  second_try = first_try + night.broadcast.call.ticks_taken() + 56 * 4
+  second_try = first_try + length_of_try(night)
   wait(5s)
   open_replay(tab)
-  expect tab.attribute("Position", "max") == "{second_try}"
+  expect last_tick(tab) == second_try
   expect_in_step(tab, heard_on_air())
   tab.click("Done")
 
@@ -311,10 +314,10 @@ test "both tries of a call are replayed as they sounded, though the broadcast wa
   tab.click("Take the call")
   night.pass(2s)
   night.lose_call()
-  ticks = second_try + night.broadcast.call.ticks_taken() + 56 * 4
+  ticks = second_try + length_of_try(night)
   wait(5s)
   open_replay(tab)
-  expect tab.attribute("Position", "max") == "{ticks}"
+  expect last_tick(tab) == ticks
   live_show = heard_on_air()
   for (tick, call, radios_off) in [
     (second_try + 30, 2, "0 of 5"),
@@ -330,9 +333,7 @@ test "both tries of a call are replayed as they sounded, though the broadcast wa
 
   tab.type("Position", "{ticks - 100}")
   expect_in_step(tab, live_show)
-  tab.click("Save")
-  expect becomes_true(1s, () => tab.downloads().size == 1)
-  expect tab.downloads()[0].body.size == 44 + ticks * 400 * 2
+  expect saved_file(tab).body.size == 44 + ticks * 400 * 2
 }
 
 test "a first call that's rung back at once keeps its lost try on the tape, with its last words" {
@@ -340,7 +341,7 @@ test "a first call that's rung back at once keeps its lost try on the tape, with
   var night = Night(9)
   tab = night.tab
   night.lose_call()
-  second_try = night.broadcast.call.ticks_taken() + 56 * 4
+  second_try = length_of_try(night)
   night.ring_back()
   expect falls_silent()
   start = heard_on_air().size
@@ -348,8 +349,7 @@ test "a first call that's rung back at once keeps its lost try on the tape, with
   night.pass(2s)
   night.lose_call()
   open_replay(tab)
-  expect tab.attribute("Position", "max")
-    == "{second_try + night.broadcast.call.ticks_taken() + 56 * 4}"
+  expect last_tick(tab) == second_try + length_of_try(night)
   tab.click("Pause")
   tab.type("Position", "{second_try - 1}")
   expect tab.texts(css(".caption p")) == ["Ow. We seem to have lost her. Next caller, please!"]
