@@ -111,6 +111,10 @@ pub fn open_replay(tab: BrowserTab) {
   expect becomes_true(1s, () => tab.count(css(".waveform")) == 1)
 }
 
+pub fn position(tab: BrowserTab) -> Int {
+  tab.value("Position").to_int() else panic("a slider holds a number")
+}
+
 pub fn last_tick(tab: BrowserTab) -> Int {
   tab.attribute("Position", "max")?.to_int() else panic("a slider has an end")
 }

@@ -1,11 +1,12 @@
 // Lets a page test hear the page. Its file needs the same `with` line as this one.
 import clock { FakeClock }
-import test_tabs { wait }
-import ./rules/ticks { ticks_a_second }
-import ./sound/deck { Deck, Order }
-import ./sound/ear { loudness }
-import ./sound/signal { sample_rate, samples_a_tick }
-import ./speaker { Cable }
+import test_tabs { BrowserTab, wait }
+import ../playing { position }
+import ../rules/ticks { ticks_a_second }
+import ../sound/deck { Deck, Order }
+import ../sound/ear { loudness }
+import ../sound/signal { sample_rate, samples_a_tick }
+import ../speaker { Cable }
 
 with test_tabs, Clock = FakeClock {}, Cable = ToTestDeck {}
 
@@ -96,4 +97,12 @@ fn are_alike(these: [F64], those: [F64]) -> Bool {
   }
 
   true
+}
+
+// Listens for half a second. That has to be a part of the live call, sample for sample, which ends
+// within a frame of the tick that's shown.
+pub fn expect_in_step(tab: BrowserTab, live_call: [F64]) {
+  wait(300ms)
+  heard = tick_of(listen(500ms), live_call)
+  expect heard is some(start) and (start + 30 - position(tab)).abs() <= 5
 }
