@@ -12,10 +12,10 @@ pub const doris_start = point(400.0, 740.0)
 
 // Each arrow key, with the letter that does the same, and the way that they push.
 pub table Arrow | letter: Str | way: Vector {
-  left | "a" | point(-1.0, 0.0)
-  right | "d" | point(1.0, 0.0)
-  up | "w" | point(0.0, -1.0)
-  down | "s" | point(0.0, 1.0)
+  left          | "a"         | point(-1.0, 0.0)
+  right         | "d"         | point(1.0, 0.0)
+  up            | "w"         | point(0.0, -1.0)
+  down          | "s"         | point(0.0, 1.0)
 }
 
 fn first_screen() -> BrowserTab {

@@ -28,7 +28,8 @@ fn cell_at(spot: Vector) -> Int {
 
 fn center_of(cell: Int) -> Vector { point(F64(cell % columns), F64(cell / columns)) * spacing }
 
-// How much a robot minds crossing each cell, or none if she doesn't fit. It keeps off the doorstops.
+// How much a robot minds crossing each cell, or none if she doesn't fit. It keeps off the
+// doorstops.
 fn tolls_in(house: House) -> List<Int?> {
   obstacles = house.obstacles().map(it => it.grown(38.0))
   stops = house.doorways.flat_map(doorstops)
@@ -74,7 +75,9 @@ pub fn ways_in(house: House) -> List<Way> {
   house.radios.map(set => Way { distances: distances_to(set.switch, tolls) })
 }
 
-pub fn Way.length_from(self, spot: Vector) -> Int { @distances[downhill(cell_at(spot), @distances)] }
+pub fn Way.length_from(self, spot: Vector) -> Int {
+  @distances[downhill(cell_at(spot), @distances)]
+}
 
 // The velocity that heads for the cell which is this many steps further along.
 pub fn Way.velocity_at(self, spot: Vector, steps_ahead: Int) -> Vector {
