@@ -1,231 +1,255 @@
 # Turn Your Radio Down
 
-A game for the ears, in a web page. A talk show caller is live on the air, and every radio in her
-house repeats her a moment late. Whatever reaches the phone goes round again. Slide her over each
-radio's switch before the echo becomes a howl and the host hangs up.
+This is a game for the ears, played in a web page. A talk show caller is live on the air, and every
+radio in her house repeats her a moment late. Whatever reaches her phone goes round again. You slide
+her over each radio's switch before the echo becomes a howl and the host hangs up.
 
-There are five callers, each with her own line and house, and an overnight show that's played in the
-dark. The page synthesizes all of its sound. Once a call or a show is over, you can replay it as the
-listeners heard it, and save that as a WAV file.
+Five callers each have their own line and house, and there's an overnight show that's played in the
+dark. The page synthesizes all of its sound.
 
-    stet run --watch                  # serves it at http://127.0.0.1:8080
-    stet prove --thorough
-    stet test --thorough --scripts    # needs Node 22.15 or later, and Chromium
-    stet release                      # writes the site to site/dist
+## Run it
 
-It's written in Stet, whose pages are experimental. It has only been tried in Chromium. The sound
-needs https, or the loopback address. It has two other limits:
+You need Stet, and Node 22.15 or later. Run this, and open http://127.0.0.1:8080.
 
-- P and R need a keyboard that types those letters. Their buttons work with any.
-- The longest show takes nearly a gigabyte of memory to replay and save, which hasn't been tried on
-  a phone.
+    stet run --watch
 
-## How to play
+## Play a first call
+
+1. Doris is standing by, with three radios playing. Click **Take the call**.
+2. Hold the up arrow, and don't let go. She slides into the kitchen, misses its green switch, and
+   stops beside the radio. The dots on the floor are the sound, and among red ones the echo keeps
+   growing. It becomes a howl, and after about nine seconds the host hangs up.
+3. Click **Try again**, and this time hold the mouse where she should go. Lead her up to the
+   kitchen's switch, right through the shut door to the bedroom's, and down to the living room's.
+4. The result says "Peace at last". That earns a star. Doing it without a howl earns a second, and
+   doing it within 15 seconds earns a third.
+5. Click **Hear the broadcast** to replay the call as the listeners heard it, or **Next caller**.
+
+This command plays the first two steps by itself, in Chromium:
+
+    stet eval site/src/app.stet --for 2m <<'END'
+    tab = open_tab("/"); tab.set_frame_rate(12); tab.click("Take the call"); tab.key_down("up"); wait(10s); tab.texts(css(".notice :is(h2, p)"))
+    END
+
+Its answer is `["The host hung up", "0 of 3 radios off in 8.6 s"]`, followed by all that's on the
+screen.
+
+## The rules
+
+### A call
+
+- A call moves on in ticks, 60 to a second. Socks have no brakes, but rugs grip. Doors swing either
+  way when they're bumped.
+- Every radio starts on, and goes off at the first tick that leaves her within 60 cm of its switch.
+  It counts once, stays off for that try, and keeps its time.
+- The call is won, or cleared, when the last radio goes off, even if it would also be lost at that
+  tick. Otherwise the host hangs up at a tick of howl that leaves him no patience, or the news comes
+  on after 90 seconds. After that, neither the switches nor the ending change.
+- The host begins with four seconds of patience, and each tick of howl costs him a tick. Howl at the
+  tick of the last switch counts, and later howl doesn't.
+- On her own line, a caller earns a star for winning, another for winning without a howl, and
+  another for winning within her own time. The browser remembers her most stars and her shortest
+  time.
+
+### The echo
+
+- Sound goes in straight lines from a radio, through the middles of doorways, to the phone. Each
+  echo takes the route that loses least, through the doors as they stand now. That's how the brief's
+  "quietest-loss" is read. A radio has no echo just when it's off or has no route.
+- Distance, corners, furniture and doors all take something from an echo, and so give shelter. A
+  doorway loses 13.5 dB, either way, when its door is shut, and 1.5 dB when that's wide open or
+  there's none.
+- The engineer slowly turns her up, so the red dots spread. The dots are measured in turns, and lag
+  by about ten frames.
+
+### The overnight show
+
+- A show is five calls in a row, and it's won when the fifth house is cleared. A lost call ends it,
+  unless she's rung back.
+- Its number, from 1 to 99999999, alone decides the houses. The page offers today's local date.
+  Spaces round a number, and zeros before it, are ignored.
+- The houses have 4, 5, 6, 7 and 8 radios, in three to six rooms. The fourth has at least five
+  rooms, and the fifth has six. She starts in a room with no radio and its doors shut, and she can
+  always slide to every switch.
+- The lights are out until a call ends. Her torch reaches 250 cm, within her own room, and the dots
+  show only there. No radio starts found. One is found once it or its switch is in the torchlight,
+  and stays found for that try. Each playing radio has a mark beside her, which points to where its
+  echo arrives from, and grows with its loudness.
+- Each call has its own 90 seconds, and the engineer starts each 1 dB higher than the last.
+- The host's patience is for the whole show. A try that's cleared without a howl gives one second
+  back, up to four. With none left, he hangs up at the first tick of howl.
+- Starting over begins the whole show again, with a new chance to ring back, and takes its first
+  call at once. A change of line abandons the show. Neither records the call that it cuts short.
+
+**Ringing her back.** Once in a show, after the host has hung up, you can ring her back, before or
+after hearing the broadcast. That isn't offered after the news. She waits for a second try under the
+same call number. Her house, her 90 seconds and the engineer are as they first began, there has been
+no howl, and the host has two seconds of patience.
+
+**The score.**
+
+- The score is the number of different radios that have gone off in the show. A ring back leaves it
+  as it stood. A radio from the lost try has to be switched off again, but it doesn't score again,
+  so a show can reach 30 of 30 and still be lost.
+- Its time is the time on the air when the last of those radios first went off. That counts every
+  try up to its ending, lost or not. Holds, last words and waits don't count.
+- It's recorded whenever a try ends, even if it's 0. The browser keeps the best for each of the 30
+  numbers that were most recently recorded, whether or not that bettered them.
+- A won show beats any that wasn't won. Otherwise more radios is better, and then less time. The
+  result and Past shows both say when the best is a win. A score that was saved before the page kept
+  track of wins counts as one just when it has 30 radios.
+
+Shelter pays. Of shows 1 to 20, a robot that rushes to the nearest switch at 300 cm a second wins 6
+and loses 14. When it also shelters, it wins 16 and loses 4. Neither rings her back.
+
+### The replay
+
+- A finished call or show can be replayed with the lights on, and saved as a WAV file. That
+  broadcast has every try in order, each with its last words, even if you moved on before they'd
+  been said. It has no holds or waits. It's in mono, though live you also hear which side each echo
+  is on.
+- Its sound keeps step with its picture, after a jump, an arrow or a pause too.
+- It plays on behind another tab. If you leave for another page, Back finds it paused where it was
+  left. It's also paused if the browser freezes its tab.
+
+### The controls
 
 - Steer with the arrow keys or W A S D, hold the mouse where she should go, or drag a finger.
-  P puts her on hold or pauses a replay, R starts over, and ? shows the help. W A S D go by their
-  places on any keyboard, and only ever steer, so on Colemak, start over by the button.
+- P puts her on hold or pauses a replay, R starts over, and ? shows the help.
 - While she's on the air, the arrows steer wherever the focus is, and no key changes the line. To
   change it, click, or put her on hold first. To set the volume by keyboard then, use Page Up, Page
   Down, Home or End on its slider.
 - On a replay's position slider, left or down goes back a second, and right or up goes on one. A
   replay that's playing plays on from there, and a paused one stays paused.
-- A replay plays on behind another tab. If you leave for another page, Back finds it paused where
-  it was left. It's also paused if the browser freezes its tab.
-- Socks have no brakes, but rugs grip. Doors swing either way when they're bumped.
-- The dots on the floor are the sound, and among red ones the echo keeps growing. Furniture, corners
-  and shut doors give shelter. The engineer slowly turns her up, so the red spreads.
-- The host hangs up after four seconds of howl in all, and the news comes on after 90 seconds.
-- Switching everything off earns a star. Doing it without a howl earns another, and so does doing it
-  quickly. The browser remembers each caller's most stars and shortest time.
+- W A S D go by their places on any keyboard, and only ever steer. So on Colemak, where one of them
+  types R, start over by the button.
 
-## The overnight show
+### What you hear and see
 
-A show is five calls in a row, with the lights out. Its number, from 1 to 99999999, alone decides the
-houses, which have three to six rooms, and 4, 5, 6, 7 and 8 radios. She can always slide to every
-switch. The page offers today's local date. Spaces round a number, and zeros before it, are ignored.
-
-- Her torch reaches 250 cm, within her own room, and the dots show only there. A radio is found once
-  it or its switch is in the torchlight, and none starts found. Each playing radio has a mark beside
-  her, which points to where its echo arrives from, and grows with its loudness. The lights come on
-  when a call ends.
-- Each call has its own 90 seconds, and the engineer starts each 1 dB higher than the last.
-- The host's four seconds of patience are for the whole show. A call that's cleared without a howl
-  gives one back, up to four. Howl at the tick of the last switch counts, and later howl doesn't.
-  With no patience left, he hangs up at the first tick of howl. A lost call ends the show, unless
-  she's rung back.
-- Once in a show, after the host has hung up, the player can ring her back, before or after hearing
-  the broadcast. That isn't offered after the news. She waits under the same call number, and her
-  house, her 90 seconds and the engineer are as they first began. The host has two seconds of
-  patience, and gives one back if this try is won without a howl.
-- R starts the whole show over, with a new chance to ring back, and takes its first call at once. A
-  change of line abandons it. Neither records the call that it cuts short.
-- The score counts each radio that's switched off exactly once, with the time on the air up to the
-  last of them. Holds, last words and waits don't count.
-- A show is won when its fifth house is cleared. For a number's best, a won show beats any that
-  wasn't won. Otherwise more radios is better, and then less time. A score that was saved before the
-  page kept track of wins counts as a win just when it has 30 radios. The result and Past shows both
-  say when the best is a win.
-- A ring back leaves the score as it stood, and all of the lost try, up to the hang-up, is in the time
-  of any radio that's scored later. A radio that was scored in the lost try has to be switched off
-  again to clear the house, but **it doesn't score again**, and that doesn't move the score's time.
-  So a show can reach 30 of 30 and still be lost.
-- The score is recorded whenever a try ends, even if it's 0. The browser keeps the best for each of
-  the 30 numbers that were most recently recorded, whether or not that bettered them.
-- A finished show is replayed and saved as one broadcast, with the lights on. That has every try in
-  order, each with its last words, even if the player moved on before they'd been said. The longest
-  show takes about ten seconds to rewind, and the page keeps responding meanwhile.
-
-She starts in a room with no radio and its doors shut. The fourth house has at least five rooms, and
-the fifth has six.
-
-Shelter pays. Of shows 1 to 20, a robot that rushes to the nearest switch at 300 cm a second **wins 6
-and loses 14**. When it also shelters, it **wins 16 and loses 4**. Neither rings her back. See
-`overnight/player.tests`.
-
-## The rules that it keeps
-
-A call moves on in ticks, 60 to a second. The proofs are about the plain functions in `rules/`,
-`sound/` and `overnight/`. All the rules below rely on these things, which are only tested:
-
-- That the page gives those functions the right values, and shows, plays and saves their answers.
-- That each tick of a show moves its call on by exactly one tick. A line is a show of one call.
-- How she moves, how a distance is measured, and which room a spot is in.
-- How the radios' echoes add up, how the meter answers to them, and when that counts as a howl.
-- That the functions never hang or panic, except where that's called proved.
-
-**The echo follows the paths that lose least, through the doors as they stand now.** The brief says
-"quietest-loss", which is taken to mean the least loss. Sound goes in straight lines from a radio,
-through the middles of doorways, to the phone.
-
-- Proved: after every tick, each radio that's on is heard by a real route, and no other route loses
-  less, given where the doors and the phone are then. A radio has no echo just when it's off or has
-  no route. See `paths.stet`, `echo.stet` and `Call.step`.
-- Proved: an echo turns at that route's corners, and is as loud as its radio, less what the route
-  loses.
-- Proved: opening any doors further never makes an echo lose more. See
-  `opening_doors_muffles_nothing`.
-- Proved: each doorway is rated by its own door, the same both ways: 13.5 dB when that's shut, and
-  1.5 dB when it's wide open or there's none. See `soundscape.stet`.
-- Only tested: how much a route loses. That covers distance, corners, furniture, a door that's ajar,
-  and that a doorway's rating is counted at all. So is which rooms a doorway joins, and where.
-- Proved: while she's on the line, the meter is moved on by each tick's own echoes. The synthesizer
-  is told to play each radio in proportion to its echo, and one with no echo not at all. See
-  `Call.gain_from` and `cue.stet`.
-- Proved: once the host or the news has cut her off, the synthesizer is given no radio, sock, bump
-  or switch to play.
-- Only tested: how loud the echoes are as a whole, and the sound and the pictures that are made from
-  them. The dots are measured in turns, so they lag by about ten frames.
-
-**Each radio counts as switched off exactly once.**
-
-- Proved: the count always equals the number of radios that are off. Every radio starts on. During a
-  try, it goes off at the first tick that leaves her within 60 cm of its switch, and at no other.
-  It then stays off for that try, and keeps its time. See `switches.stet` and `call.stet`.
-- Proved: the call is won at the tick when the last radio goes off, even if it would also be lost at
-  that tick, and never while one is playing. Otherwise it ends at a tick of howl that leaves the
-  host no patience, or else at 90 seconds. After that, neither the switches nor the ending change.
-- Proved: a show's score is the number of different radios that have gone off, in any of its houses
-  and tries. Going on to the next house doesn't change it. See `show.stet`.
-- Proved: the score's time is the time on the air when its last radio first went off. That counts
-  every try, up to its ending.
-- Proved: a score is a win just when the fifth house has been cleared, and never while a radio is
-  playing. That a win has 30 radios is checked each time that a score is worked out.
-- Only tested: that a show without a ring back scores the sum of its calls' radios and times.
-- Proved: which stars a call earns. Recording it keeps that caller's most stars and shortest time,
-  and changes nobody else's. See `caller.stet` and `logbook.stet`.
-
-**In a show, she can slide to every switch.** Each house is checked as it's drawn. One that fails is
-thrown away, and another is drawn.
-
-- Proved of that check: a house that passes has a lane from her start to each switch, 30 cm clear of
-  every barrier. It also has three to six rooms, the right number of radios for its call, and none
-  in sight of her start. See `lanes.stet`, `home.stet` and `bill.stet`.
-- Only tested: that the barriers are the walls, the furniture, the radios, and each door at either
-  end of its swing, and that she can really slide along a lane, pushing the doors aside.
-- Only tested: that a house which passes is soon found, that the houses are furnished and vary, and
-  that a number always has the same ones.
-- Not proved, and with no test of their own: that the fourth house has at least five rooms and the
-  fifth has six, and that she starts in a shut room with no radio.
-
-**The host, the ring back, the torch and the past shows follow the overnight show's rules.**
-
-- Proved: the host begins with four seconds of patience. Each tick of howl costs him a tick, up to
-  the call's ending, and a win without any gives a second back, up to four. The next call begins
-  with what's left, with every radio on and its clock at zero.
-- Proved: a show never counts more than one ring back, and ringing back leaves the score as it was.
-  The new try has every radio on and none found, its clock at zero, no howl so far, two seconds of
-  patience, and the engineer where he started before.
-- Only tested: when a ring back is offered, that each one is counted, and that it puts her, the
-  doors and the meter back.
-- Proved: her torch lights whatever is within 250 cm of her, in her own room, and nothing else. A
-  radio is found at the first tick when it's in sight, and stays found for that try.
-- Only tested: that a radio is in sight just when the torch lights it or its switch.
-- Proved: recording a score puts its show first, with the better of its two scores. The others keep
-  their scores and their order, and only a 31st drops the last. See `scorebook.stet`.
-- Proved: among the 30 numbers kept, only a quicker win replaces a win, and recording a win always
-  leaves a win as the best.
-- Only tested: saving the scores and reading them back, and which of the older ones count as wins.
-- Only tested: how much louder the engineer's decibels make her, when a score is recorded, which
-  numbers are accepted, and all that's shown or hidden in the dark.
-
-**The real output never passes a comfortable volume.**
-
-- Proved: every sample that the page's player, the deck, gives the audio device is at most 0.3 of
-  full scale, which is about -10 dB. That holds live and in a replay, at any volume, however wild
-  the echo gets. Giving out those samples never panics. See `deck.stet` and `limit.stet`.
-- Proved: every sample in a saved file has the same limit. The file's header, which tells other
-  programs how to read them, is only tested. See `wav.stet`.
-- Checked by the compiler: no file but `speaker.stet` can call the browser's sound functions.
-- Only tested: that `speaker.stet` plays the deck and nothing else, and that no view has a tag such
-  as `<audio>`, which the compiler would allow.
-- Only tested: how loud it seems, since the proved limit is on peaks. A howl is equally loud in every
-  house, and in Doris's kitchen it's under 9 dB louder than the speech before it. No page can limit
-  the device's own volume knob.
-
-**The player hears what the page shows.** All of this is only tested.
-
-- The slider sets the volume, down to silence. The sound stops for a hold, the help, a change of
-  line, and a replay that's paused or closed. A new call or try has nothing of the last one in it. A
-  replay is the sound of each live try, without holds or waits, and keeps step with its picture after
-  a jump, an arrow or a pause.
-- `speaker.tests` checks those by listening. The page's orders go through the port `Cable`, where a
-  test puts a real deck that plays by the page's clock. There the replay matches sample for sample.
-  A real device is told what to play as the frames come, so its timing can differ a little.
-- `test/real_output.mjs` covers the rest of the way, by measuring what the built page sends to the
-  loudspeaker: the limit during a howl at full volume and in its replay, the side that the howl is
-  on, and silence at no volume. `test/longest_show.mjs` plays five calls and a ring back, of nearly
-  90 seconds each, and checks that the page keeps responding while they're replayed and saved.
-- `test/leaving_a_replay.mjs` hides, freezes and leaves the built page during a replay. Afterwards
-  that has to be paused and silent, or else within a second of its sound.
+- However wild the echo gets, no sample passes 0.3 of full scale, which is about -10 dB. The slider
+  sets the volume, down to silence.
+- The sound stops for a hold, the help, a change of line, and a replay that's paused or closed. A
+  new call or try has nothing of the last one in it. Once the host or the news has cut her off, no
+  radio, sock, bump or switch is heard.
 - If the browser refuses to resume the sound, as a busy phone may, the page says so, and tries again
-  whenever a call or a replay starts or goes on. `test/interrupted_sound.mjs` simulates that.
+  whenever a call or a replay starts or goes on.
+- The result is under the house in a window of more than 760 by 480, and over it in a smaller one.
+- In a high contrast theme, dark or light, the host's patience and the radios' bars show their whole
+  length and how full they are.
 
-With forced colors, dark or light, the host's patience and the radios' bars show their whole length
-and how full they are. `test/high_contrast.mjs` tests that on the pixels of the built page.
+## Limits
 
-Everything else is only tested: the sliding, the doors, the controls, the dials, the voices, the
-bumps and chimes, and that a robot can earn three stars in every house. The sound has been measured,
-but nobody has judged it by ear.
+- Stet's pages are experimental, and this one has only been tried in Chromium.
+- The sound needs https, or the loopback address. It has been measured, but nobody has judged it by
+  ear, and no page can limit the device's own volume knob.
+- P and R need a keyboard that types those letters. Their buttons work with any.
+- The longest show takes about ten seconds to rewind, and the page keeps responding meanwhile. It
+  takes nearly a gigabyte of memory to replay and save, which hasn't been tried on a phone.
+
+## What is proved, and what is only tested
+
+    stet prove --thorough
+    stet test --thorough --scripts    # needs Chromium, and takes about a quarter of an hour
+
+The proofs are about the plain functions in `rules/`, `sound/` and `overnight/`, and hold for every
+input. They all rely on these things, which are only tested:
+
+- The page gives those functions the right values, and shows, plays and saves their answers.
+- Each tick of a broadcast moves its call on by exactly one tick.
+- She moves as she should, distances are measured rightly, and each spot is put in the right room.
+- The echoes add up, move the meter and count as a howl when they should.
+- The functions never hang or panic, except where that's called proved.
+
+### The echo
+
+- It's proved that after every tick, each echo takes a real route that loses least, turns at its
+  corners, and is as loud as its radio less that loss, and that no echo is missing. Each doorway is
+  rated by its own door, as above, and opening doors further never makes an echo lose more.
+- It's proved that while she's on the line, each tick's own echoes move the meter on, and the
+  synthesizer is told to play each radio in proportion to its echo. Once she's cut off, it's given
+  nothing from her house.
+- How much a route loses is only tested, including that a doorway's rating is counted at all. So are
+  which rooms a doorway joins and where, how loud the echoes are as a whole, and the sound and the
+  pictures that are made from them.
+
+### A call
+
+- The rules for the switches, the ending, the host's patience and the stars are proved. The count
+  always equals the number of radios that are off, and recording a call keeps its caller's bests and
+  changes nobody else's.
+
+### A show
+
+- Each house is checked as it's drawn, and redrawn if it fails. It's proved that one which passes
+  has a lane from her start to each switch, 30 cm clear of every barrier, with three to six rooms,
+  the right number of radios, and none in sight of her start.
+- It's only tested that the barriers are the walls, the furniture, the radios and each door at
+  either end of its swing, and that she can really slide along a lane. So is that houses are soon
+  found, are furnished, vary, and stay the same for a number. The last two houses' sizes and her
+  starting room are tested in shows 1 to 200.
+- It's proved that the next call begins with the patience that's left, every radio on and its clock
+  at zero. A show never counts two ring backs, and a second try's radios, clock, howl, patience and
+  engineer start as the rule says.
+- It's only tested when a ring back is offered, that each one is counted, and that it puts her, the
+  doors and the meter back. So are which numbers are accepted, and how much louder a decibel makes
+  her.
+- It's proved what the torch lights, and that a radio is found from the first tick when it's in
+  sight. What counts as in sight, and all that's shown or hidden in the dark, is only tested.
+
+### The score
+
+- The rules for its radios and its time are proved, through a ring back too. So is that it's a win
+  just when the fifth house has been cleared, and never while a radio is playing. That a win has 30
+  radios is checked each time that a score is worked out.
+- It's proved that recording a score puts its show first, with the better of its two scores, and
+  leaves the others as they were, except that a 31st drops the last. Among those kept, only a
+  quicker win replaces a win, and a win is never passed over for a loss.
+- It's only tested when a score is recorded, how scores are saved and read back, which older ones
+  are wins, and that a show without a ring back scores the sum of its calls.
+
+### The volume
+
+- The limit is proved for every sample in a saved file, and for every one that the page's player,
+  the deck, gives the audio device, at any volume. Giving those out never panics. The compiler
+  checks that only `speaker.stet` can call the browser's sound functions.
+- It's only tested that `speaker.stet` plays nothing but the deck, that no view has a tag such as
+  `<audio>`, and that a saved file's header is right.
+- How loud it seems is only tested, since the limit is on peaks. A howl is equally loud in every
+  house, and in Doris's kitchen it's under 9 dB louder than the speech before it.
+
+### Everything else
+
+The rest is only tested. That includes the sliding, the doors, the controls, the dials, the voices,
+the bumps and chimes, the replay, and that a robot can earn three stars in every house.
+
+- The tests in `by_ear/` listen to the page, through a real deck that plays by the page's clock.
+  There a replay matches the live sound, sample for sample. A real device is told what to play as
+  the frames come, so its timing can differ a little.
+- The scripts in `test/` drive the built page. They measure what reaches the loudspeaker, read the
+  bars' pixels in high contrast, try other keyboards, interrupt the sound, and replay and save the
+  longest show. After they hide, freeze or leave a replay, it has to be paused and silent, or else
+  within a second of its sound.
 
 ## How it's made
 
-| In site/src | |
+| In site/src | What's there |
 |-|-|
-| `rules/` | A call and a show as plain values, moved on 60 times a second. |
+| `rules/` | A call, and a broadcast of one call or five, as plain values that move on a tick at a time. |
 | `sound/` | The voice, the feedback loop and the limit, as plain functions on samples. |
-| `callers/` | Each caller's house and script. |
+| `callers/` | Each caller's house, script and outfit. |
 | `overnight/` | The houses that a show's number gives. Changing them changes what saved scores mean. |
 | `views/` | What's drawn. |
-| The top | The page's state: the game, the booking of a show, the controls, the replay and the speaker. |
+| `game.stet` | The phases of the line or the show that's chosen, which `program.stet` describes. |
+| `keys.stet` | Who gets each key. |
+| The rest | The frame loop, the tape and its replay, the records, the booking, the steering and the speaker. |
 
 The echo is a real delay loop, with a tap for each radio. The meter follows a simpler model with the
-same gain, and as it nears the top, a whistle is fed into the loop so that the two agree. The replay
-is synthesized again, tick by tick, just as the live sound was. It's in mono, since it came down a
-phone line, where the player also hears which side each echo is on.
+same gain, and as it nears the top, a whistle is fed into the loop so that the two agree. A replay
+is synthesized again, tick by tick, just as the live sound was.
 
 The page uses Stet's look, icons, tabs, dialog and shortcuts, and a data_table for the past shows.
-The cards for a pause and a result aren't dialogs, since those are modal, and the switchboard and the
-volume should stay in reach. The result is under the house in a window of more than 760 by 480, and
-over it in a smaller one. The radios' bars aren't a data_table, since they're meters, with nothing to
-sort or filter.
+The cards for a pause and a result aren't dialogs, since those are modal, and the switchboard and
+the volume should stay in reach. The radios' bars aren't a data_table, since they're meters, with
+nothing to sort or filter.
+
+`stet release` writes the finished site to site/dist.

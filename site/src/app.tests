@@ -52,6 +52,15 @@ test "loitering by a radio makes the host hang up" {
   expect tab.has_text(css(".notice p"), "0 of 3 radios off") and tab.count(css(".earned")) == 0
 }
 
+// README.md gives this as its example.
+test "holding the up arrow loses the first call" {
+  set_time_limit(120s)
+  tab = on_air()
+  tab.key_down("up")
+  wait(10s)
+  expect tab.texts(css(".notice :is(h2, p)")) == ["The host hung up", "0 of 3 radios off in 8.6 s"]
+}
+
 test "the volume is remembered" {
   tab = open_tab("/")
   tab.type("Volume", "35")
